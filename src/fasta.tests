@@ -1,0 +1,35 @@
+// Returns what the parser found, as in " a=ACGT b=NN".
+fn parse(text: [u8], chunk_size: Int = 100) -> Text {
+  var parser = Parser.new(), found = ""
+  for chunk in text.chunks(chunk_size) { parser.feed(chunk, item => found.add(show(item))) }
+  parser.finish(item => found.add(show(item)))
+  found
+}
+
+fn show(item: Item) -> Text {
+  match item {
+    :name(name) => " {name}="
+    :letters(letters) => letters.utf8_lossy()
+  }
+}
+
+test "chunks may end anywhere" {
+  text = "\n>a first one\r\nAC gt\r\n\r\nNN\n>b\nRy"
+  expect parse(text, each(1..=text.size)) == " a=ACgtNN b=Ry"
+}
+
+test "letters with no header get a name" { expect parse("ACGT\n") == " sequence=ACGT" }
+
+test "mistakes are refused" {
+  (text, reason) = each(
+    ("", "there are no letters to pack"),
+    (">a\nAC\nA>T\n", "line 3: '>' isn't a DNA letter"),
+    (">\nAC\n", "line 1: the header has no name"),
+    (">a\u{1b}\nAC\n", "line 1: the name has a control character"),
+    (">a\nAC\n>a\nAC\n", "line 3: there's already a sequence named a"),
+    (">a\n>b\nAC\n", "a has no letters"),
+    (">a\nAC\n>b", "b has no letters"),
+  )
+
+  expect parse(text, each(1, 100)) fails Refused(e) and e.reason == reason
+}
