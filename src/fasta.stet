@@ -88,3 +88,25 @@ fn Parser.begin_sequence<E>(edit self, name: Str, handle: fn(Item) fails E) {
 fn Parser.check_not_empty(self) {
   if @empty_sequence is some(name) { fail Refused { reason: "{name} has no letters" } }
 }
+
+const letters_per_line = 60
+
+// Breaks letters into lines, however they're split into pieces.
+pub type Wrapper { column: Size = 0 } where column < letters_per_line
+
+pub fn Wrapper.new() -> Wrapper { Wrapper {} }
+
+pub fn Wrapper.add<E>(edit self, letters: [u8], write: fn([u8]) fails E) {
+  var rest = letters
+  while not rest.is_empty() {
+    fitting = rest.first_items(letters_per_line - @column)
+    write(fitting)
+    rest = rest[fitting.size..]
+    @column = (@column + fitting.size) % letters_per_line
+    if @column == 0 { write("\n") }
+  }
+}
+
+pub fn Wrapper.finish<E>(self, write: fn([u8]) fails E) {
+  if @column > 0 { write("\n") }
+}

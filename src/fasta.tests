@@ -33,3 +33,15 @@ test "mistakes are refused" {
 
   expect parse(text, each(1, 100)) fails Refused(e) and e.reason == reason
 }
+
+test "letters are wrapped at 60, with no blank line" {
+  letters = "A".repeat(each(0, 59, 60, 61, 120))
+  var wrapper = Wrapper.new(), written = List<u8>()
+  for piece in letters.bytes.chunks(each(1, 7, 200)) {
+    wrapper.add(piece, text => written.extend(text))
+  }
+
+  wrapper.finish(text => written.extend(text))
+  expect written
+    == letters.bytes.chunks(60).map(line => concat([line, "\n"])).flat_map(line => line)
+}

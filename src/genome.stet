@@ -11,9 +11,10 @@ import bytes { Bytes }
 import crc
 import io
 import sha256 { Sha256 }
-import ./block
+import ./block { Block }
 import ./failures { Damaged, Refused }
 import ./fasta
+import ./places { Span }
 
 const magic = "CROPREF1"
 const trailer_size = 12
@@ -113,7 +114,12 @@ pub type Genome {
   // A hash of the names and letters, by which a line knows its own reference.
   pub readonly fingerprint: List<u8>,
   pub readonly sequences: Map<Text, Sequence>,
+  // The latest block, since a line's reads and its edits come in order and are often close
+  // together.
+  unpacked: Unpacked? = none,
 }
+
+data Unpacked { offset: Size, letters: List<u8> }
 
 pub fn open(path: Path) -> Genome {
   file = io.open(path)
@@ -141,4 +147,37 @@ fn read_directory(file: io.File) -> Directory? {
   }
 
   directory
+}
+
+pub fn Genome.size_of(self, name: Str) -> Size {
+  @sequences.get(name)?.size else fail Refused { reason: "there's no sequence named {name}" }
+}
+
+// Passes a span's letters to `handle` in pieces. It only reads the blocks that hold them.
+pub fn Genome.read<E>(edit self, name: Str, span: Span, handle: fn([u8]) fails E) {
+  sequence = @sequences.get(name) else panic("the caller has checked the name")
+  if span.end > sequence.size { panic("the caller has checked the span") }
+
+  var at = span.start
+  while at < span.end {
+    entry = sequence.blocks[at / @block_size]
+    block_start = at - at % @block_size
+    if @unpacked?.offset != entry.offset {
+      letters = read_block(@file, entry, min(@block_size, sequence.size - block_start))
+        else fail Damaged { reason: "{@file.name} is damaged near {name}:{at + 1}" }
+      @unpacked = Unpacked { offset: entry.offset, letters }
+    }
+
+    unpacked = @unpacked else panic("the block was just read")
+    piece = unpacked.letters[at - block_start..].first_items(span.end - at)
+    handle(piece)
+    at += piece.size
+  }
+}
+
+fn read_block(file: io.File, entry: BlockEntry, size: Size) -> List<u8>? {
+  saved = try file.read_exact(entry.offset, entry.byte_count)
+  if crc.crc32(0, saved) != entry.checksum { return none }
+  packed = try bytes.try_decode<Block>(saved)
+  if packed.size == size { packed.unpack() } else { none }
 }

@@ -9,18 +9,27 @@ import ./failures { Damaged, Refused }
 type Command =
   | pack(fasta: cli.FileOrDash, Pack)  // pack FASTA text into a new reference file
   | info(reference: cli.File)          // list the sequences and their sizes
+  // print regions such as chr1:5-8, or everything
+  | extract(reference: cli.File, regions: List<Text>, Extract)
 
 data Pack {
   out: cli.File,  // the reference file to make
 }
 
+data Extract {
+  raw: Bool,  // print each region on one line, with no FASTA header
+}
+
 Command is cli.Cli
+Extract is cli.Cli
 Pack is cli.Cli { out as "-o --out REFERENCE" }
 
 fn run(command: Command) {
   match command {
     :pack(fasta, options) => commands.pack(fasta.path(), options.out.path())
     :info(reference) => commands.info(reference.path())
+    :extract(reference, regions, options) =>
+      commands.extract(reference.path(), regions, options.raw)
   }
 }
 

@@ -51,3 +51,20 @@ test "a file that isn't a whole reference is an error" with scenarios {
     expect run_command("info cut") == stops(3, "cut is damaged or incomplete")
   })
 }
+
+test "extract prints any stretch of the reference" with scenarios {
+  with_sample(() => {
+    expect run_command("extract ref") == prints(">chr1\nACGTacgtNNnnRYACGTACGT\n>chr2\nGGCC\n")
+    expect run_command("extract ref chr1:4-13") == prints(">chr1:4-13\nTacgtNNnnR\n")
+    expect run_command("extract ref chr2 chr1:22 --raw") == prints("GGCC\nT\n")
+  })
+}
+
+test "a region that isn't there is refused, and nothing is printed" with scenarios {
+  with_sample(() => {
+    expect run_command("extract ref chr2 chr3") == stops(1, "there's no sequence named chr3")
+    expect run_command("extract ref chr2:2-5") == stops(1, "chr2:5 is past the last letter, chr2:4")
+    expect run_command("extract ref chr2:0-2")
+      == stops(1, "chr2:0-2 isn't a region such as chr1:5-8, counted from 1")
+  })
+}

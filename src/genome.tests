@@ -1,0 +1,60 @@
+import system { FakeDisk, FakeStdin }
+
+with Fs, Disk, FileInfo, FileControl = FakeDisk.new(), Stdin = FakeStdin.new([])
+
+const letters = "ACGTNNNNNnnacgtRRYaC"
+
+// Packs the letters as the second of two sequences, "b", in the file "ref".
+fn pack_sample(block_size: BlockSize) -> List<u8> {
+  io.save("fasta", ">a\nGGG\n>b\n{letters}\n")
+  io.save_with("ref", write => pack(io.reader("fasta"), write, block_size))
+  io.read("ref")
+}
+
+fn Genome.letters(edit self, name: Str, start: Size, end: Size) -> List<u8> {
+  var found = List<u8>()
+  @read(name, Span { start, end }, piece => found.extend(piece))
+  found
+}
+
+test "every stretch reads back, wherever the blocks end" {
+  _ = pack_sample(each(1, 3, 4, 5, 20, 21))
+  var reference = open("ref")
+  for start in 0..=letters.size {
+    for end in start..=letters.size {
+      expect reference.letters("b", start, end) == letters.bytes[start..end]
+    }
+
+    expect reference.letters("a", 0, 3) == "GGG".bytes
+  }
+}
+
+test "a stretch is read from its own blocks alone" {
+  var saved = pack_sample(5)
+  for i, entry in (try open("ref").sequences.get("b")).blocks {
+    if i != 2 { saved[entry.offset..entry.offset + entry.byte_count].fill(0) }
+  }
+
+  io.save("ref", saved)
+  var reference = open("ref")
+  expect reference.letters("b", 10, 15) == letters.bytes[10..15]
+  expect reference.letters("b", 10, 16) fails Damaged { reason: "ref is damaged near b:16" }
+}
+
+fn read_everything() -> List<u8> {
+  var reference = open("ref")
+  reference.letters("a", 0, 3) + reference.letters("b", 0, letters.size)
+}
+
+test "a change to any byte is noticed, and so is a file that's cut short" {
+  saved = pack_sample(8)
+  for at, byte in saved {
+    var changed = copy saved
+    changed[at] = byte ^ 1
+    io.save("ref", changed)
+    expect read_everything() fails Damaged { .. }
+
+    io.save("ref", saved[..at])
+    expect read_everything() fails Damaged { .. }
+  }
+}

@@ -1,0 +1,38 @@
+// Places in a sequence. Users count from 1 and include both ends, as in chr1:5-8. The rest of the
+// program counts from 0 and leaves out the end, and this module converts between the two.
+import ./failures { Refused }
+
+// The letters from `start` up to but not including `end`. If it's empty, it's the gap before
+// `start`.
+pub data Span { start: Size, end: Size } where start <= end
+
+pub fn Span.size(self) -> Size { @end - @start }
+
+pub fn Span.text(self) -> Text { "{@start + 1}-{@end}" }
+
+pub data Region { sequence: Text, span: Span }
+
+// Reads NAME:FIRST-LAST, or NAME:POSITION for one letter. The name may have colons of its own.
+pub fn parse_region(text: Str) -> Region {
+  (sequence, range) = text.cut_last(':')
+  (first, last) = (range else "").cut('-')
+  if parse_index(first) is some(start)
+      and parse_index(last else first) is some(last_index)
+      and start <= last_index {
+    return Region { sequence, span: Span { start, end: last_index + 1 } }
+  }
+
+  fail Refused { reason: "{text} isn't a region such as chr1:5-8, counted from 1" }
+}
+
+fn parse_index(digits: Str) -> Size? {
+  number = try Size.of(try digits.parse_digits(10))
+  Size.of(number - 1)
+}
+
+// Refuses a region that runs past the end of a sequence of this size.
+pub fn Region.check_within(self, size: Size) {
+  if @span.end > size {
+    fail Refused { reason: "{@sequence}:{@span.end} is past the last letter, {@sequence}:{size}" }
+  }
+}
