@@ -36,3 +36,9 @@ pub fn Region.check_within(self, size: Size) {
     fail Refused { reason: "{@sequence}:{@span.end} is past the last letter, {@sequence}:{size}" }
   }
 }
+
+// Two spans overlap if they share a letter, if one is a gap inside the other, or if they're the same
+// gap. A gap at the edge of a span is outside it.
+pub fn Span.overlaps(self, other: Span) -> Bool {
+  (@start < other.end and other.start < @end) or self == other
+}

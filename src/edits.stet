@@ -1,0 +1,20 @@
+// One change to a sequence of the reference.
+import ./places { Span }
+
+pub type Kind = substitution | insertion | deletion
+
+// Puts `letters` in place of the reference's `span`. A substitution keeps the size, so that each of
+// its letters stands for one of the reference's.
+pub data Edit { span: Span, letters: List<u8> }
+  where if span.start == span.end {
+    letters.size > 0
+  } else {
+    letters.size == 0 or letters.size == span.end - span.start
+  }
+
+pub fn Edit.kind(self) -> Kind {
+  if @letters.is_empty() { :deletion } else if @span.size() == 0 { :insertion } else { :substitution }
+}
+
+// How many letters longer this edit makes the line.
+pub fn Edit.growth(self) -> Int { @letters.size - @span.size() }
