@@ -76,3 +76,106 @@ fn running_shifts(changes: [Edit]) -> List<Int> {
   for i, change in changes { shifts.push(shifts[i] + change.growth()) }
   shifts
 }
+
+// What edits mean: the sequence that you'd get by making each of them, from the last to the first.
+spec fn edited(reference: [u8], changes: [Edit]) -> [u8] {
+  last = changes.last() else return reference
+  if last.span.end > reference.size { return reference }
+  edited(reference[..last.span.start], changes[..changes.size - 1])
+    + last.letters
+    + reference[last.span.end..]
+}
+
+// The size of the line's sequence.
+pub fn Overlay.size(self) -> Size { @reference_size + @shifts[@edits.size] }
+
+// Some of a line's letters, which are either a stretch of the reference or part of an edit.
+pub type Piece = reference(Span) | edited([u8])
+
+// Returns the piece that a span of the line begins with.
+pub fn Overlay.first_piece(self, span: Span) -> Piece {
+  require span.start < span.end <= @size()
+
+  i = @count_before_in_line(span.start)
+  start = span.start - @shifts[i]
+  next = @edits.get(i) else return :reference(Span { start, end: start + span.size() })
+  if start < next.span.start {
+    :reference(Span { start, end: min(start + span.size(), next.span.start) })
+  } else {
+    :edited(next.letters[start - next.span.start..].first_items(span.size()))
+  }
+}
+
+// Returns how many edits lie wholly before a position of the line.
+fn Overlay.count_before_in_line(self, position: Size) -> Size {
+  claim result <= @edits.size
+  claim result == 0 or @edits[result - 1].span.end + @shifts[result] <= position
+  claim result == @edits.size or position < @edits[result].span.end + @shifts[result + 1]
+
+  var low: Size = 0, high = @edits.size
+  while low < high {
+    invariant low <= high <= @edits.size
+    invariant low == 0 or @edits[low - 1].span.end + @shifts[low] <= position
+    invariant high == @edits.size or position < @edits[high].span.end + @shifts[high + 1]
+
+    middle = (low + high) / 2
+    if @edits[middle].span.end + @shifts[middle + 1] <= position {
+      low = middle + 1
+    } else {
+      high = middle
+    }
+  }
+
+  low
+}
+
+// A piece is exactly the next letters of the edited sequence, and there's at least one of them.
+pub proof fn pieces_are_exact(overlay: Overlay, reference: [u8], span: Span) {
+  require reference.size == overlay.reference_size, span.start < span.end <= overlay.size()
+  claim edited(reference, overlay.edits).size == overlay.size()
+  claim match overlay.first_piece(span) {
+    :reference(source) => source.end <= reference.size
+      and 0 < source.size() <= span.size()
+      and edited(reference, overlay.edits)[span.start..span.start + source.size()]
+        == reference[source.start..source.end]
+    :edited(letters) => 0 < letters.size <= span.size()
+      and edited(reference, overlay.edits)[span.start..span.start + letters.size] == letters
+  }
+
+  layout(reference, overlay.edits, overlay.shifts, overlay.count_before_in_line(span.start))
+}
+
+// The edited sequence has the untouched letters before edit `i`, and then that edit's own letters,
+// at their places in the reference plus `shifts[i]`.
+proof fn layout(reference: [u8], changes: [Edit], shifts: [Int], i: Int) {
+  require is_ordered(changes), fit_within(changes, reference.size), are_shifts(shifts, changes)
+  require 0 <= i <= changes.size
+  claim edited(reference, changes).size == reference.size + shifts[changes.size]
+  claim 0 <= untouched_start(changes, i) + shifts[i]
+  claim untouched_end(changes, i, reference.size)
+      + shifts[i]
+      + (if i < changes.size { changes[i].letters.size } else { 0 })
+    <= edited(reference, changes).size
+  claim every at in untouched_start(changes, i)..untouched_end(changes, i, reference.size) {
+    edited(reference, changes)[at + shifts[i]] == reference[at]
+  }
+
+  claim if i < changes.size {
+    every k in 0..changes[i].letters.size {
+      edited(reference, changes)[changes[i].span.start + shifts[i] + k] == changes[i].letters[k]
+    }
+  }
+
+  decreases changes.size
+
+  if changes.last() is some(last) {
+    count = changes.size - 1
+    layout(reference[..last.span.start], changes[..count], shifts[..count + 1], min(i, count))
+  }
+}
+
+spec fn untouched_start(changes: [Edit], i: Int) -> Int { changes.get(i - 1)?.span.end else 0 }
+
+spec fn untouched_end(changes: [Edit], i: Int, size: Int) -> Int {
+  changes.get(i)?.span.start else size
+}

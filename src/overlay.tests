@@ -30,3 +30,36 @@ test "an edit has to be inside the reference" {
   expect Overlay(4, [replacing(4, 4, "A")]).edits.size == 1
   expect Overlay(4, [replacing(4, 5, "A")]) fails :past_end(_)
 }
+
+fn Overlay.letters(self, reference: [u8], start: Size, end: Size) -> List<u8> {
+  var found = List<u8>()
+  while start + found.size < end {
+    match @first_piece(Span { start: start + found.size, end }) {
+      :reference(source) => found.extend(reference[source.start..source.end])
+      :edited(letters) => found.extend(letters)
+    }
+  }
+
+  found
+}
+
+//   reference   ..AC GTA CGT AC..
+//   line        ttAC --- Cnn ACgg
+fn sample() -> Overlay {
+  Overlay(10, [
+    replacing(6, 8, "nn"),
+    replacing(0, 0, "tt"),
+    replacing(10, 10, "gg"),
+    replacing(2, 5, ""),
+  ])
+}
+
+test "every stretch of a line is made of the right pieces" {
+  line = "ttACCnnACgg".bytes
+  expect sample().size() == line.size
+  for start in 0..line.size {
+    for end in start..=line.size {
+      expect sample().letters("ACGTACGTAC", start, end) == line[start..end]
+    }
+  }
+}
