@@ -18,3 +18,14 @@ pub fn Edit.kind(self) -> Kind {
 
 // How many letters longer this edit makes the line.
 pub fn Edit.growth(self) -> Int { @letters.size - @span.size() }
+
+// Describes the edit by its place in the reference.
+pub fn Edit.describe(self, sequence: Str) -> Text {
+  match @kind() {
+    :substitution | :deletion => "{@kind().name} of {sequence}:{@span.text()}"
+    :insertion => {
+      place = if @span.start == 0 { "before {sequence}:1" } else { "after {sequence}:{@span.start}" }
+      "insertion of {@letters.size.with_noun("letter", "letters")} {place}"
+    }
+  }
+}

@@ -8,7 +8,7 @@ pub data Span { start: Size, end: Size } where start <= end
 
 pub fn Span.size(self) -> Size { @end - @start }
 
-pub fn Span.text(self) -> Text { "{@start + 1}-{@end}" }
+pub fn Span.text(self) -> Text { if @size() == 1 { "{@end}" } else { "{@start + 1}-{@end}" } }
 
 pub data Region { sequence: Text, span: Span }
 
@@ -23,6 +23,14 @@ pub fn parse_region(text: Str) -> Region {
   }
 
   fail Refused { reason: "{text} isn't a region such as chr1:5-8, counted from 1" }
+}
+
+// Reads NAME:POSITION, and returns the name and the index of that letter.
+pub fn parse_position(text: Str) -> (Text, Size) {
+  (sequence, digits) = text.cut_last(':')
+  index = parse_index(digits else "")
+    else fail Refused { reason: "{text} isn't a position such as chr1:5, counted from 1" }
+  (sequence, index)
 }
 
 fn parse_index(digits: Str) -> Size? {
