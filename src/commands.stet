@@ -1,8 +1,12 @@
 // What each command reads, writes and prints. A path that's none stands for standard input.
 import io
+import ./edits { Edit }
+import ./failures { Refused }
 import ./fasta
 import ./genome { Genome }
+import ./lines { Line }
 import ./places { Region, Span }
+import ./requests { Request }
 
 pub fn pack(fasta_path: Path?, out: Path) {
   check_unused(out)
@@ -22,9 +26,9 @@ pub fn info(reference_path: Path) {
   for name, sequence in reference.sequences { Console.print("{name}\t{sequence.size}") }
 }
 
-pub fn extract(reference_path: Path, requests: [Text], is_raw: Bool) {
+pub fn extract(reference_path: Path, asked: [Text], is_raw: Bool) {
   var reference = genome.open(reference_path)
-  titles = if requests.is_empty() { reference.sequences.keys() } else { copy requests }
+  titles = if asked.is_empty() { reference.sequences.keys() } else { copy asked }
 
   // Check every region first, so that a mistake in one prints nothing.
   regions = titles.map(title => find_region(reference, title))
@@ -52,4 +56,62 @@ fn find_region(reference: Genome, text: Str) -> Region {
   region = places.parse_region(text)
   region.check_within(reference.size_of(region.sequence))
   region
+}
+
+// Adds edits to a line, which is made if it doesn't exist. It saves all of them or none.
+pub fn add_edits(reference_path: Path, edits_path: Path?, line_path: Path) {
+  var reference = genome.open(reference_path)
+  added = read_edits(io.reader_or_stdin(edits_path), edit reference)
+  io.update(line_path, contents => {
+    line = if contents is some(saved) {
+      lines.decode(saved, "{line_path}", reference)
+    } else {
+      lines.unedited(reference)
+    }
+
+    line.with_edits(copy added).encode()
+  })
+}
+
+// Returns each sequence's edits, once their expected letters have been found in the reference.
+fn read_edits(take input: io.Reader, edit reference: Genome) -> Map<Text, List<Edit>> {
+  var numbered = List<(Int, Request)>(), line_number = 0
+  input.each_line(text => {
+    line_number += 1
+    parsed = requests.parse(text) catch e { fail e.on_line(line_number) }
+    if parsed is some(request) { numbered.push((line_number, request)) }
+  })
+
+  // In this order, edits that are close together share the reading of a block.
+  numbered.sort_by(((_, request)) => (request.region.sequence[..], request.region.span.start))
+
+  var confirmed = Map<Text, List<Edit>>()
+  for (number, request) in numbered {
+    change = confirm(request, edit reference) catch Refused(e) { fail e.on_line(number) }
+    confirmed.get_or_insert(request.region.sequence, []).push(change)
+  }
+
+  confirmed
+}
+
+fn confirm(request: Request, edit reference: Genome) -> Edit {
+  region = request.region
+  region.check_within(reference.size_of(region.sequence))
+  var found = List<u8>()
+  reference.read(region.sequence, region.span, letters => found.extend(letters))
+  request.confirm(found)
+}
+
+pub fn list_edits(reference_path: Path, line_path: Path) {
+  line = load_line(line_path, genome.open(reference_path))
+  for name, overlay in line.overlays {
+    for change in overlay.edits {
+      letters = if change.letters.is_empty() { "" } else { "\t{change.letters.utf8_lossy()}" }
+      Console.print("{change.describe(name)}{letters}")
+    }
+  }
+}
+
+fn load_line(path: Path, reference: Genome) -> Line {
+  lines.decode(io.read(path), "{path}", reference)
 }

@@ -13,7 +13,13 @@ pub data Edit { span: Span, letters: List<u8> }
   }
 
 pub fn Edit.kind(self) -> Kind {
-  if @letters.is_empty() { :deletion } else if @span.size() == 0 { :insertion } else { :substitution }
+  if @letters.is_empty() {
+    :deletion
+  } else if @span.size() == 0 {
+    :insertion
+  } else {
+    :substitution
+  }
 }
 
 // How many letters longer this edit makes the line.
@@ -24,7 +30,12 @@ pub fn Edit.describe(self, sequence: Str) -> Text {
   match @kind() {
     :substitution | :deletion => "{@kind().name} of {sequence}:{@span.text()}"
     :insertion => {
-      place = if @span.start == 0 { "before {sequence}:1" } else { "after {sequence}:{@span.start}" }
+      place = if @span.start == 0 {
+        "before {sequence}:1"
+      } else {
+        "after {sequence}:{@span.start}"
+      }
+
       "insertion of {@letters.size.with_noun("letter", "letters")} {place}"
     }
   }

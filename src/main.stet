@@ -11,6 +11,14 @@ type Command =
   | info(reference: cli.File)          // list the sequences and their sizes
   // print regions such as chr1:5-8, or everything
   | extract(reference: cli.File, regions: List<Text>, Extract)
+  // add edits to a line, which is made if it's new
+  | edit_line(reference: cli.File, edits: cli.FileOrDash, WithLine)
+  // list a line's edits
+  | edits(reference: cli.File, WithLine)
+
+data WithLine {
+  line: cli.File,  // the line's file
+}
 
 data Pack {
   out: cli.File,  // the reference file to make
@@ -20,13 +28,17 @@ data Extract {
   raw: Bool,  // print each region on one line, with no FASTA header
 }
 
-Command is cli.Cli
+Command is cli.Cli { edit_line as "edit" }
+WithLine is cli.Cli { line as "-l --line LINE" }
 Extract is cli.Cli
 Pack is cli.Cli { out as "-o --out REFERENCE" }
 
 fn run(command: Command) {
   match command {
     :pack(fasta, options) => commands.pack(fasta.path(), options.out.path())
+    :edit_line(reference, edits, options) =>
+      commands.add_edits(reference.path(), edits.path(), options.line.path())
+    :edits(reference, options) => commands.list_edits(reference.path(), options.line.path())
     :info(reference) => commands.info(reference.path())
     :extract(reference, regions, options) =>
       commands.extract(reference.path(), regions, options.raw)

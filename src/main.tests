@@ -1,6 +1,7 @@
 // These tests run the real main on a simulated machine.
 import server/scenarios {
-  CommandResult, check_all_or_nothing, read_file, read_file_bytes, run_command, write_file,
+  CommandResult, check_all_or_nothing, check_concurrent, read_file, read_file_bytes, run_command,
+  write_file,
 }
 
 //                     1234567890123456789012
@@ -67,4 +68,99 @@ test "a region that isn't there is refused, and nothing is printed" with scenari
     expect run_command("extract ref chr2:0-2")
       == stops(1, "chr2:0-2 isn't a region such as chr1:5-8, counted from 1")
   })
+}
+
+//   reference   ACGT..acgtNNnnRYACGTACGT
+//   line        ATGTggac----nnRYACGTACGTNN
+const sample_edits = """
+  # in no particular order
+  delete chr1:7 gtNN
+  substitute chr1:2 C T
+  insert-after chr1:22 T NN
+  insert-before chr1:5 a gg
+  """
+
+// Runs a test on a machine that also has the edits above, in the line `line`.
+fn with_line(scene: fn()) {
+  with_sample(() => {
+    expect run_command("edit ref - --line line", input: sample_edits) == CommandResult {}
+    scene()
+  })
+}
+
+test "a line keeps its edits, and can take more" with scenarios {
+  with_line(() => {
+    expect run_command("edit ref - -l line", input: "insert-before chr2:1 G a") == CommandResult {}
+    expect run_command("edits ref -l line") == prints("""
+      substitution of chr1:2\tT
+      insertion of 2 letters after chr1:4\tgg
+      deletion of chr1:7-10
+      insertion of 2 letters after chr1:22\tNN
+      insertion of 1 letter before chr2:1\ta
+
+      """)
+  })
+}
+
+test "one refused edit leaves the line as it was" with scenarios {
+  (request, reason) = each(
+    ("delete chr1:15 ACT", "line 2: chr1:17 is G in the reference, not T"),
+    ("delete chr1:2 T", "line 2: chr1:2 is C in the reference, not T"),
+    ("delete chr2:4 CA", "line 2: chr2:5 is past the last letter, chr2:4"),
+    ("delete chr3:1 A", "line 2: there's no sequence named chr3"),
+    ("delete chr2:1 X", "line 2: 'X' isn't a DNA letter"),
+    ("delete chr1:10 Nn", "the deletion of chr1:7-10 overlaps the deletion of chr1:10-11"),
+    ("substitute chr2:1 GG TT", "the deletion of chr2:1 overlaps the substitution of chr2:1-2"),
+  )
+
+  with_line(() => {
+    before = read_file_bytes("line")
+    expect run_command("edit ref - -l line", input: "delete chr2:1 G\n{request}")
+      == stops(1, reason)
+    expect read_file_bytes("line") == before
+  })
+}
+
+test "a line only works with its own reference" with scenarios {
+  with_line(() => {
+    expect run_command("pack - -o other", input: sample.replace("GGCC", "GGCc")) == CommandResult {}
+    expect run_command("edits other -l line") == stops(1, "line is a line of a different reference")
+    expect run_command("edit ref - -l fasta") == stops(3, "fasta isn't a line")
+    expect read_file("fasta") == sample
+  })
+}
+
+test "a change to any byte of a line is noticed" with scenarios {
+  with_line(() => {
+    saved = read_file_bytes("line") else panic("it was just made")
+    for at, byte in saved {
+      var changed = copy saved
+      changed[at] = byte ^ 1
+      write_file("line", changed)
+      expect run_command("edits ref -l line").exit_code == 3
+    }
+  })
+}
+
+test "edits are saved whole or not at all" with scenarios {
+  with_line(
+    () => check_all_or_nothing(
+      "edit ref - -l line",
+      input: "delete chr1:1 A\ndelete chr2:1 G",
+      reads: ["edits ref -l line"],
+    )
+  )
+}
+
+test "two runs at once neither lose an edit nor let in an overlap" with scenarios {
+  command = "edit ref - -l {each("line", "new")}"
+  second_input = each("delete chr2:2 GC", "delete chr2:4 C")
+  with_line(
+    () => check_concurrent(
+      command,
+      command,
+      first_input: "delete chr2:1 GG",
+      second_input: second_input,
+    )
+  )
 }

@@ -8,7 +8,9 @@ pub data Span { start: Size, end: Size } where start <= end
 
 pub fn Span.size(self) -> Size { @end - @start }
 
-pub fn Span.text(self) -> Text { if @size() == 1 { "{@end}" } else { "{@start + 1}-{@end}" } }
+pub fn Span.text(self) -> Text {
+  if @size() == 1 { "{@end}" } else { "{@start + 1}-{@end}" }
+}
 
 pub data Region { sequence: Text, span: Span }
 
@@ -45,8 +47,8 @@ pub fn Region.check_within(self, size: Size) {
   }
 }
 
-// Two spans overlap if they share a letter, if one is a gap inside the other, or if they're the same
-// gap. A gap at the edge of a span is outside it.
+// Two spans overlap if they share a letter, if one is a gap inside the other, or if they're the
+// same gap. A gap at the edge of a span is outside it.
 pub fn Span.overlaps(self, other: Span) -> Bool {
   (@start < other.end and other.start < @end) or self == other
 }
