@@ -1,11 +1,10 @@
-// What each command reads, writes and prints. A path that's none stands for standard input.
+// What each command reads, writes and prints. An input's path is none for standard input.
 import io
 import ./edits { Edit }
 import ./failures { Refused }
 import ./fasta
 import ./genome { Genome }
 import ./lines { Line }
-import ./places { Region, Span }
 import ./requests { Request }
 
 pub fn pack(fasta_path: Path?, out: Path) {
@@ -21,41 +20,31 @@ fn check_unused(path: Path) {
   if io.exists(path) { fail io.error(path, :exists) }
 }
 
-pub fn info(reference_path: Path) {
-  reference = genome.open(reference_path)
-  for name, sequence in reference.sequences { Console.print("{name}\t{sequence.size}") }
+pub fn info(reference_path: Path, line_path: Path?) {
+  line = load_line(line_path, genome.open(reference_path))
+  for name, overlay in line.overlays { Console.print("{name}\t{overlay.size()}") }
 }
 
-pub fn extract(reference_path: Path, asked: [Text], is_raw: Bool) {
+pub fn extract(reference_path: Path, line_path: Path?, asked: [Text], is_raw: Bool) {
   var reference = genome.open(reference_path)
-  titles = if asked.is_empty() { reference.sequences.keys() } else { copy asked }
+  line = load_line(line_path, reference)
+  titles = if asked.is_empty() { line.overlays.keys() } else { copy asked }
 
   // Check every region first, so that a mistake in one prints nothing.
-  regions = titles.map(title => find_region(reference, title))
-  io.with_stdout(
-    write => for i, region in regions {
+  regions = titles.map(title => line.find_region(title))
+  io.with_stdout(write => {
+    for i, region in regions {
       if is_raw {
-        reference.read(region.sequence, region.span, write)
+        line.read(edit reference, region, write)
         write("\n")
       } else {
         write(">{titles[i]}\n")
         var wrapper = fasta.Wrapper.new()
-        reference.read(region.sequence, region.span, letters => wrapper.add(letters, write))
+        line.read(edit reference, region, letters => wrapper.add(letters, write))
         wrapper.finish(write)
       }
     }
-  )
-}
-
-// A sequence's name stands for all of it, even if the name has a colon.
-fn find_region(reference: Genome, text: Str) -> Region {
-  if reference.sequences.has(text) or not text.has(':') {
-    return Region { sequence: text, span: Span { start: 0, end: reference.size_of(text) } }
-  }
-
-  region = places.parse_region(text)
-  region.check_within(reference.size_of(region.sequence))
-  region
+  })
 }
 
 // Adds edits to a line, which is made if it doesn't exist. It saves all of them or none.
@@ -112,6 +101,8 @@ pub fn list_edits(reference_path: Path, line_path: Path) {
   }
 }
 
-fn load_line(path: Path, reference: Genome) -> Line {
+// With no path, this is the reference itself.
+fn load_line(line_path: Path?, reference: Genome) -> Line {
+  path = line_path else return lines.unedited(reference)
   lines.decode(io.read(path), "{path}", reference)
 }

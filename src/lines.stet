@@ -9,6 +9,7 @@ import ./edits { Edit }
 import ./failures { Damaged, Refused }
 import ./genome { Genome }
 import ./overlay { Overlay }
+import ./places { Region, Span }
 
 const magic = "CROPLIN1"
 const checksum_size = 4
@@ -31,6 +32,35 @@ pub fn unedited(reference: Genome) -> Line {
 
 pub fn Line.overlay(self, name: Str) -> read Overlay {
   @overlays.get(name) else fail Refused { reason: "there's no sequence named {name}" }
+}
+
+// Reads a region of this line. A sequence's name stands for all of it, even if it has a colon.
+pub fn Line.find_region(self, text: Str) -> Region {
+  if @overlays.has(text) or not text.has(':') {
+    return Region { sequence: text, span: Span { start: 0, end: @overlay(text).size() } }
+  }
+
+  region = places.parse_region(text)
+  region.check_within(@overlay(region.sequence).size())
+  region
+}
+
+// Passes the letters of a region of this line to `handle`, in pieces.
+pub fn Line.read<E>(self, edit reference: Genome, region: Region, handle: fn([u8]) fails E) {
+  changes = @overlay(region.sequence)
+  var at = region.span.start
+  while at < region.span.end {
+    match changes.first_piece(Span { start: at, end: region.span.end }) {
+      :reference(source) => {
+        reference.read(region.sequence, source, handle)
+        at += source.size()
+      }
+      :edited(letters) => {
+        handle(letters)
+        at += letters.size
+      }
+    }
+  }
 }
 
 // Returns this line with more edits, which are listed by the name of their sequence.

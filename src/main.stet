@@ -7,8 +7,10 @@ import ./failures { Damaged, Refused }
 
 // Packs crop genomes, and keeps edited plant lines as overlays on them. Positions count from 1.
 type Command =
-  | pack(fasta: cli.FileOrDash, Pack)  // pack FASTA text into a new reference file
-  | info(reference: cli.File)          // list the sequences and their sizes
+  // pack FASTA text into a new reference file
+  | pack(fasta: cli.FileOrDash, Pack)
+  // list the sequences and their sizes
+  | info(reference: cli.File, Info)
   // print regions such as chr1:5-8, or everything
   | extract(reference: cli.File, regions: List<Text>, Extract)
   // add edits to a line, which is made if it's new
@@ -24,13 +26,19 @@ data Pack {
   out: cli.File,  // the reference file to make
 }
 
+data Info {
+  line: cli.File?,  // give this line's sizes, and not the reference's
+}
+
 data Extract {
-  raw: Bool,  // print each region on one line, with no FASTA header
+  line: cli.File?,  // print from this line, by its own positions
+  raw: Bool,        // print each region on one line, with no FASTA header
 }
 
 Command is cli.Cli { edit_line as "edit" }
 WithLine is cli.Cli { line as "-l --line LINE" }
-Extract is cli.Cli
+Info is cli.Cli { line as "-l --line LINE" }
+Extract is cli.Cli { line as "-l --line LINE" }
 Pack is cli.Cli { out as "-o --out REFERENCE" }
 
 fn run(command: Command) {
@@ -39,9 +47,9 @@ fn run(command: Command) {
     :edit_line(reference, edits, options) =>
       commands.add_edits(reference.path(), edits.path(), options.line.path())
     :edits(reference, options) => commands.list_edits(reference.path(), options.line.path())
-    :info(reference) => commands.info(reference.path())
+    :info(reference, options) => commands.info(reference.path(), options.line?.path())
     :extract(reference, regions, options) =>
-      commands.extract(reference.path(), regions, options.raw)
+      commands.extract(reference.path(), options.line?.path(), regions, options.raw)
   }
 }
 

@@ -3,6 +3,7 @@ import server/scenarios {
   CommandResult, check_all_or_nothing, check_concurrent, read_file, read_file_bytes, run_command,
   write_file,
 }
+import ./model { Model }
 
 //                     1234567890123456789012
 const sample = ">chr1\nACGTacgtNNnnRYACGTACGT\n>chr2 the short one\nGGCC\n"
@@ -64,7 +65,8 @@ test "extract prints any stretch of the reference" with scenarios {
 test "a region that isn't there is refused, and nothing is printed" with scenarios {
   with_sample(() => {
     expect run_command("extract ref chr2 chr3") == stops(1, "there's no sequence named chr3")
-    expect run_command("extract ref chr2:2-5") == stops(1, "chr2:5 is past the last letter, chr2:4")
+    expect run_command("extract ref chr2:2-5")
+      == stops(1, "chr2:5 is past the end: chr2 has 4 letters")
     expect run_command("extract ref chr2:0-2")
       == stops(1, "chr2:0-2 isn't a region such as chr1:5-8, counted from 1")
   })
@@ -106,7 +108,7 @@ test "one refused edit leaves the line as it was" with scenarios {
   (request, reason) = each(
     ("delete chr1:15 ACT", "line 2: chr1:17 is G in the reference, not T"),
     ("delete chr1:2 T", "line 2: chr1:2 is C in the reference, not T"),
-    ("delete chr2:4 CA", "line 2: chr2:5 is past the last letter, chr2:4"),
+    ("delete chr2:4 CA", "line 2: chr2:5 is past the end: chr2 has 4 letters"),
     ("delete chr3:1 A", "line 2: there's no sequence named chr3"),
     ("delete chr2:1 X", "line 2: 'X' isn't a DNA letter"),
     ("delete chr1:10 Nn", "the deletion of chr1:7-10 overlaps the deletion of chr1:10-11"),
@@ -163,4 +165,53 @@ test "two runs at once neither lose an edit nor let in an overlap" with scenario
       second_input: second_input,
     )
   )
+}
+
+test "extract and info use a line's own positions" with scenarios {
+  with_line(() => {
+    expect run_command("info ref -l line") == prints("chr1\t22\nchr2\t4\n")
+    expect run_command("extract ref -l line")
+      == prints(">chr1\nATGTggacnnRYACGTACGTNN\n>chr2\nGGCC\n")
+    expect run_command("extract ref chr1:6-11 -l line --raw") == prints("gacnnR\n")
+  })
+}
+
+test "a whole sequence can be deleted" with scenarios {
+  with_line(() => {
+    expect run_command("edit ref - -l line", input: "delete chr2:1 GGCC") == CommandResult {}
+    expect run_command("extract ref chr2 -l line") == prints(">chr2\n")
+    expect run_command("extract ref chr2:1 -l line")
+      == stops(1, "chr2:1 is past the end: chr2 has 0 letters")
+  })
+}
+
+test "a line matches the model, whatever edits are tried" (steps: List<model.Step>) with scenarios {
+  scenarios.run(main, autostart: false, files: [("fasta", ">s\n{model.reference}")], () => {
+    expect run_command("pack fasta -o ref") == CommandResult {}
+    expect run_command("edit ref - -l line") == CommandResult {}
+    var line = Model.new()
+    for step in steps {
+      outcome = run_command("edit ref - -l line", input: step.text())
+      if line.add(step) {
+        expect outcome == CommandResult {}
+      } else {
+        expect outcome.exit_code == 1 and outcome.stderr.contains("overlaps")
+      }
+    }
+
+    expect_every_stretch(line)
+  })
+}
+
+fn expect_every_stretch(line: Model) {
+  letters = line.cells().map(cell => cell.letter).utf8_lossy()
+  var regions = "s", expected = "{letters}\n"
+  for last in 1..=letters.size {
+    for first in 1..=last {
+      regions.add(" s:{first}-{last}")
+      expected.add("{letters[first - 1..last]}\n")
+    }
+  }
+
+  expect run_command("extract ref {regions} -l line --raw") == prints(expected)
 }

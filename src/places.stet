@@ -43,7 +43,8 @@ fn parse_index(digits: Str) -> Size? {
 // Refuses a region that runs past the end of a sequence of this size.
 pub fn Region.check_within(self, size: Size) {
   if @span.end > size {
-    fail Refused { reason: "{@sequence}:{@span.end} is past the last letter, {@sequence}:{size}" }
+    letters = size.with_noun("letter", "letters")
+    fail Refused { reason: "{@sequence}:{@span.end} is past the end: {@sequence} has {letters}" }
   }
 }
 

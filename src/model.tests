@@ -1,0 +1,74 @@
+// A slow and obvious model of a line with one sequence, "s". It's written from the spec and the
+// README, and calls none of the program's code. Positions count from 1, as a user's do.
+
+pub const reference = "ACgtNNnRac"
+
+pub type Place = Int where 1 <= it <= 10
+type Length = Int where 1 <= it <= 3
+type Action = substitute | delete | insert_before | insert_after
+
+pub data Step { action: Action, first: Place, length: Length }
+
+fn Step.last(self) -> Int { min(@first + @length - 1, reference.size) }
+fn Step.expected(self) -> Str { reference[@first - 1..@last()] }
+
+fn Step.letters(self) -> Str {
+  match @action {
+    :substitute => "yTG"[..@expected().size]
+    :delete => ""
+    :insert_before | :insert_after => "tNK"[..@length]
+  }
+}
+
+pub fn Step.text(self) -> Text {
+  "{@action.name.replace("_", "-")} s:{@first} {@expected()} {@letters()}"
+}
+
+// Slot 2p is the reference's letter p, and slot 2p + 1 is the gap after it.
+fn Step.slots(self) -> List<Int> {
+  match @action {
+    :insert_before => [2 * @first - 1]
+    :insert_after => [2 * @last() + 1]
+    :substitute | :delete => List.filled_by(2 * (@last() - @first) + 1, i => 2 * @first + i)
+  }
+}
+
+pub type Model { steps: List<Step> = [] }
+
+pub fn Model.new() -> Model { Model {} }
+
+// Returns false if the step overlaps an earlier one.
+pub fn Model.add(edit self, step: Step) -> Bool {
+  if step.slots().any(slot => @step_at(slot) is not none) { return false }
+  @steps.push(step)
+  true
+}
+
+fn Model.step_at(self, slot: Int) -> Step? { @steps.filter(step => step.slots().has(slot)).pop() }
+
+// A letter of the line, with its position in the reference unless it was inserted.
+pub data Cell { letter: u8, origin: Int?, status: Text }
+
+pub fn Model.cells(self) -> List<Cell> {
+  var cells = List<Cell>()
+  for slot in 1..=2 * reference.size + 1 {
+    origin = slot / 2
+    if @step_at(slot) is some(step) {
+      if step.action is :insert_before | :insert_after {
+        for letter in step.letters().bytes {
+          cells.push(Cell { letter, origin: none, status: "inserted" })
+        }
+      } else if step.action is :substitute and slot % 2 == 0 {
+        cells.push(Cell {
+          letter: step.letters()[origin - step.first],
+          origin,
+          status: "substituted",
+        })
+      }
+    } else if slot % 2 == 0 {
+      cells.push(Cell { letter: reference[origin - 1], origin, status: "unchanged" })
+    }
+  }
+
+  cells
+}
