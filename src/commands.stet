@@ -5,6 +5,7 @@ import ./failures { Refused }
 import ./fasta
 import ./genome { Genome }
 import ./lines { Line }
+import ./places { Region, Span }
 import ./requests { Request }
 
 pub fn pack(fasta_path: Path?, out: Path) {
@@ -98,6 +99,40 @@ pub fn list_edits(reference_path: Path, line_path: Path) {
       letters = if change.letters.is_empty() { "" } else { "\t{change.letters.utf8_lossy()}" }
       Console.print("{change.describe(name)}{letters}")
     }
+  }
+}
+
+pub type Direction = to_line | to_reference
+
+pub fn convert(reference_path: Path, line_path: Path, direction: Direction, positions: [Text]) {
+  line = load_line(line_path, genome.open(reference_path))
+
+  // Convert every position first, so that a mistake in one prints nothing.
+  for row in positions.map(position => converted_row(line, direction, position)) {
+    Console.print(row)
+  }
+}
+
+fn converted_row(line: Line, direction: Direction, position: Str) -> Text {
+  (sequence, index) = places.parse_position(position)
+  letter = Region { sequence, span: Span { start: index, end: index + 1 } }
+  overlay = line.overlay(sequence)
+  mapping = match direction {
+    :to_line => {
+      letter.check_within(overlay.reference_size)
+      overlay.to_line(index)
+    }
+    :to_reference => {
+      letter.check_within(overlay.size())
+      overlay.to_reference(index)
+    }
+  }
+
+  match mapping {
+    :unchanged(other) => "{position}\t{sequence}:{other + 1}\tunchanged"
+    :substituted(other) => "{position}\t{sequence}:{other + 1}\tsubstituted"
+    :deleted => "{position}\t-\tdeleted"
+    :inserted => "{position}\t-\tinserted"
   }
 }
 

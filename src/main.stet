@@ -17,6 +17,12 @@ type Command =
   | edit_line(reference: cli.File, edits: cli.FileOrDash, WithLine)
   // list a line's edits
   | edits(reference: cli.File, WithLine)
+  // convert positions such as chr1:5 from the reference to a line
+  | to_line(reference: cli.File, positions: Positions, WithLine)
+  // convert positions from a line to the reference
+  | to_reference(reference: cli.File, positions: Positions, WithLine)
+
+type Positions = List<Text> where it.size > 0
 
 data WithLine {
   line: cli.File,  // the line's file
@@ -50,6 +56,10 @@ fn run(command: Command) {
     :info(reference, options) => commands.info(reference.path(), options.line?.path())
     :extract(reference, regions, options) =>
       commands.extract(reference.path(), options.line?.path(), regions, options.raw)
+    :to_line(reference, positions, options) =>
+      commands.convert(reference.path(), options.line.path(), :to_line, positions)
+    :to_reference(reference, positions, options) =>
+      commands.convert(reference.path(), options.line.path(), :to_reference, positions)
   }
 }
 

@@ -106,6 +106,53 @@ pub fn Overlay.first_piece(self, span: Span) -> Piece {
   }
 }
 
+// What a position is on the other side. A deleted or inserted letter has no position there.
+pub type Mapping = unchanged(Size) | substituted(Size) | deleted | inserted
+
+pub fn Overlay.to_line(self, position: Size) -> Mapping {
+  require position < @reference_size
+
+  // A position is reported as deleted exactly when a deletion covers it.
+  claim (result is :deleted)
+    == any change in @edits { change.kind() is :deletion and covers(change.span, position) }
+  claim (result is :substituted(_)) == any change in @edits {
+    change.kind() is :substitution and covers(change.span, position)
+  }
+
+  claim result is not :inserted
+
+  i = @count_before_in_reference(position)
+  if @edits.get(i) is some(next) and next.span.start <= position {
+    return if next.kind() is :deletion { :deleted } else { :substituted(position + @shifts[i]) }
+  }
+
+  :unchanged(position + @shifts[i])
+}
+
+spec fn covers(span: Span, position: Int) -> Bool { span.start <= position < span.end }
+
+pub fn Overlay.to_reference(self, position: Size) -> Mapping {
+  require position < @size()
+  claim result is not :deleted
+  claim if result is :unchanged(origin) | :substituted(origin) { origin < @reference_size }
+
+  i = @count_before_in_line(position)
+  origin = position - @shifts[i]
+  if @edits.get(i) is some(next) and next.span.start <= origin {
+    return if next.kind() is :insertion { :inserted } else { :substituted(origin) }
+  }
+
+  :unchanged(origin)
+}
+
+// Returns how many edits lie wholly before a position of the reference.
+fn Overlay.count_before_in_reference(self, position: Size) -> Size {
+  claim result <= @edits.size
+  claim every i in 0..@edits.size { (i < result) == (@edits[i].span.end <= position) }
+
+  @edits.partition_point(change => change.span.end <= position)
+}
+
 // Returns how many edits lie wholly before a position of the line.
 fn Overlay.count_before_in_line(self, position: Size) -> Size {
   claim result <= @edits.size
@@ -143,6 +190,55 @@ pub proof fn pieces_are_exact(overlay: Overlay, reference: [u8], span: Span) {
   }
 
   layout(reference, overlay.edits, overlay.shifts, overlay.count_before_in_line(span.start))
+}
+
+// A converted position holds the same letter, or the one that was substituted for it. This is true
+// of every reference, so a neighbor wouldn't do.
+pub proof fn positions_keep_their_letters(overlay: Overlay, reference: [u8], position: Size) {
+  require reference.size == overlay.reference_size, position < reference.size
+  claim if overlay.to_line(position) returns mapping {
+    if mapping is :unchanged(moved) {
+      edited(reference, overlay.edits).get(moved) == reference[position]
+    }
+  }
+
+  claim if overlay.to_line(position) returns mapping {
+    every change in overlay.edits {
+      if mapping is :substituted(moved) and covers(change.span, position) {
+        edited(reference, overlay.edits).get(moved) == change.letters[position - change.span.start]
+      }
+    }
+  }
+
+  layout(reference, overlay.edits, overlay.shifts, overlay.count_before_in_reference(position))
+}
+
+// The two directions agree. So a position of the line is reported as inserted exactly when no
+// position of the reference leads to it, and no two positions share a counterpart.
+pub proof fn directions_agree(overlay: Overlay, in_reference: Size, in_line: Size) {
+  require in_reference < overlay.reference_size, in_line < overlay.size()
+  claim if overlay.to_line(in_reference) returns forward {
+    if overlay.to_reference(in_line) returns back {
+      (forward == :unchanged(in_line)) == (back == :unchanged(in_reference))
+        and (forward == :substituted(in_line)) == (back == :substituted(in_reference))
+    }
+  }
+
+  i = overlay.count_before_in_reference(in_reference)
+  j = overlay.count_before_in_line(in_line)
+  ends_rise(overlay.edits, overlay.shifts, min(i, j), max(i, j))
+}
+
+// Edits are in the same order in the line as in the reference.
+proof fn ends_rise(changes: [Edit], shifts: [Int], i: Int, j: Int) {
+  require is_ordered(changes), are_shifts(shifts, changes), 0 <= i <= j <= changes.size
+  claim if i < j {
+    changes[i].span.end + shifts[i + 1] <= changes[j - 1].span.end + shifts[j]
+  }
+
+  decreases j
+
+  if i < j { ends_rise(changes, shifts, i, j - 1) }
 }
 
 // The edited sequence has the untouched letters before edit `i`, and then that edit's own letters,
