@@ -1,5 +1,6 @@
 // What each command reads, writes and prints. An input's path is none for standard input.
 import io
+import ./annotations { Annotation }
 import ./edits { Edit }
 import ./failures { Refused }
 import ./fasta
@@ -134,6 +135,29 @@ fn converted_row(line: Line, direction: Direction, position: Str) -> Text {
     :deleted => "{position}\t-\tdeleted"
     :inserted => "{position}\t-\tinserted"
   }
+}
+
+pub fn touched(reference_path: Path, line_path: Path, bed_path: Path?) {
+  line = load_line(line_path, genome.open(reference_path))
+  var report = "", line_number = 0
+  io.reader_or_stdin(bed_path).each_line(text => {
+    line_number += 1
+    if annotations.parse(text) is some(annotation) { add_if_touched(edit report, line, annotation) }
+  }) catch Refused(e) {
+    fail e.on_line(line_number)
+  }
+
+  io.with_stdout(write => write(report))
+}
+
+// A region that isn't in the reference is refused, since skipping it would pass for "not touched".
+fn add_if_touched(edit report: Text, line: Line, annotation: Annotation) {
+  region = annotation.region
+  overlay = line.overlay(region.sequence)
+  region.check_within(overlay.reference_size)
+  changes = overlay.touching(region.span).map(change => change.describe(region.sequence))
+  if changes.is_empty() { return }
+  report.add("{annotation.name}\t{region.sequence}:{region.span.text()}\t{changes.join(", ")}\n")
 }
 
 // With no path, this is the reference itself.

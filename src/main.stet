@@ -21,6 +21,8 @@ type Command =
   | to_line(reference: cli.File, positions: Positions, WithLine)
   // convert positions from a line to the reference
   | to_reference(reference: cli.File, positions: Positions, WithLine)
+  // list the regions of a BED file that a line's edits touch
+  | touched(reference: cli.File, bed: cli.FileOrDash, WithLine)
 
 type Positions = List<Text> where it.size > 0
 
@@ -60,6 +62,8 @@ fn run(command: Command) {
       commands.convert(reference.path(), options.line.path(), :to_line, positions)
     :to_reference(reference, positions, options) =>
       commands.convert(reference.path(), options.line.path(), :to_reference, positions)
+    :touched(reference, bed, options) =>
+      commands.touched(reference.path(), options.line.path(), bed.path())
   }
 }
 

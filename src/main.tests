@@ -201,6 +201,7 @@ test "a line matches the model, whatever edits are tried" (steps: List<model.Ste
 
     expect_every_stretch(line)
     expect_every_position(line)
+    expect_every_annotation(line)
   })
 }
 
@@ -265,5 +266,47 @@ test "a position has to be on the side that it's converted from" with scenarios 
       == stops(1, "chr2:4 is past the end: chr2 has 3 letters")
     expect run_command("to-line ref -l line chr2:0")
       == stops(1, "chr2:0 isn't a position such as chr1:5, counted from 1")
+  })
+}
+
+fn expect_every_annotation(line: Model) {
+  var bed = "", expected = List<Text>()
+  for last in 1..=model.reference.size {
+    for first in 1..=last {
+      bed.add("s {first - 1} {last} {first}to{last}\n")
+      if line.is_touched(first, last) { expected.push("{first}to{last}") }
+    }
+  }
+
+  outcome = run_command("touched ref - -l line", input: bed)
+  expect outcome.exit_code == 0
+  expect outcome.stdout.lines().map(row => "{row.cut('\t').0}") == expected
+}
+
+test "touched lists each touched region with its edits" with scenarios {
+  bed = """
+    chr1 0 8 gene
+    chr1 2 4 before_insertion
+    chr1 4 6 between_edits
+    chr1 7 7 cut_site
+    chr1 10 22 tail
+    chr2 0 4 other
+    """
+
+  with_line(() => {
+    expect run_command("touched ref - -l line", input: bed) == prints("""
+      gene\tchr1:1-8\tsubstitution of chr1:2, insertion of 2 letters after chr1:4, deletion of chr1:7-10
+      cut_site\tchr1:7^8\tdeletion of chr1:7-10
+
+      """)
+  })
+}
+
+test "a region that isn't in the reference doesn't pass for untouched" with scenarios {
+  with_line(() => {
+    expect run_command("touched ref - -l line", input: "chr1 0 8\nChr1 0 8")
+      == stops(1, "line 2: there's no sequence named Chr1")
+    expect run_command("touched ref - -l line", input: "chr2 0 5")
+      == stops(1, "line 1: chr2:5 is past the end: chr2 has 4 letters")
   })
 }

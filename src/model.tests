@@ -72,3 +72,11 @@ pub fn Model.cells(self) -> List<Cell> {
 
   cells
 }
+
+// A region is untouched if its letters are all still there, side by side.
+pub fn Model.is_touched(self, first: Int, last: Int) -> Bool {
+  origins = @cells().map(cell => if cell.status == "unchanged" { cell.origin } else { none })
+  start = origins.find(first) else return true
+  origins[start..].first_items(last - first + 1)
+    != List.filled_by(last - first + 1, i => some(first + i))
+}

@@ -145,6 +145,18 @@ pub fn Overlay.to_reference(self, position: Size) -> Mapping {
   :unchanged(origin)
 }
 
+// Returns the edits that touch a span of the reference.
+pub fn Overlay.touching(self, span: Span) -> [Edit] {
+  claim every change in result { @edits.has(change) and change.span.overlaps(span) }
+  claim every change in @edits {
+    if change.span.overlaps(span) { result.has(change) }
+  }
+
+  first = @edits.partition_point(change => change.span.end <= span.start and change.span != span)
+  end = @edits.partition_point(change => change.span.start < span.end or change.span == span)
+  @edits[first..end]
+}
+
 // Returns how many edits lie wholly before a position of the reference.
 fn Overlay.count_before_in_reference(self, position: Size) -> Size {
   claim result <= @edits.size

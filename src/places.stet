@@ -9,7 +9,11 @@ pub data Span { start: Size, end: Size } where start <= end
 pub fn Span.size(self) -> Size { @end - @start }
 
 pub fn Span.text(self) -> Text {
-  if @size() == 1 { "{@end}" } else { "{@start + 1}-{@end}" }
+  match @size() {
+    0 => "{@start}^{@start + 1}"  // This is how GenBank writes the gap between two letters.
+    1 => "{@end}"
+    else => "{@start + 1}-{@end}"
+  }
 }
 
 pub data Region { sequence: Text, span: Span }
