@@ -6,8 +6,13 @@ import ./failures { Refused }
 import ./fasta
 import ./genome { Genome }
 import ./lines { Line }
+import ./made_up
 import ./places { Region, Span }
 import ./requests { Request }
+
+pub fn make_up(seed: Int, count: Size, size: Size) {
+  io.with_stdout(write => made_up.write_fasta(seed, count, size, write))
+}
 
 pub fn pack(fasta_path: Path?, out: Path) {
   check_unused(out)

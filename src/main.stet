@@ -7,6 +7,8 @@ import ./failures { Damaged, Refused }
 
 // Packs crop genomes, and keeps edited plant lines as overlays on them. Positions count from 1.
 type Command =
+  // print a made-up genome as FASTA text
+  | make_up(MakeUp)
   // pack FASTA text into a new reference file
   | pack(fasta: cli.FileOrDash, Pack)
   // list the sequences and their sizes
@@ -30,6 +32,14 @@ data WithLine {
   line: cli.File,  // the line's file
 }
 
+type Count = Size where it >= 1
+
+data MakeUp {
+  seed: Int = 1,         // the same seed gives the same letters
+  sequences: Count = 1,  // how many sequences to make
+  size: Count = 1000,    // how many letters each has
+}
+
 data Pack {
   out: cli.File,  // the reference file to make
 }
@@ -47,10 +57,12 @@ Command is cli.Cli { edit_line as "edit" }
 WithLine is cli.Cli { line as "-l --line LINE" }
 Info is cli.Cli { line as "-l --line LINE" }
 Extract is cli.Cli { line as "-l --line LINE" }
+MakeUp is cli.Cli
 Pack is cli.Cli { out as "-o --out REFERENCE" }
 
 fn run(command: Command) {
   match command {
+    :make_up(options) => commands.make_up(options.seed, options.sequences, options.size)
     :pack(fasta, options) => commands.pack(fasta.path(), options.out.path())
     :edit_line(reference, edits, options) =>
       commands.add_edits(reference.path(), edits.path(), options.line.path())

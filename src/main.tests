@@ -22,6 +22,18 @@ fn stops(exit_code: Int, message: Str) -> CommandResult {
   CommandResult { exit_code, stderr: "cropgen: {message}\n" }
 }
 
+test "a made-up genome depends on its seed, and comes back from packing" with scenarios {
+  with_sample(() => {
+    made_up = run_command("make-up --sequences 2 --size 500").stdout
+    expect made_up.has('N') and made_up.has('a') and made_up.has('G')
+    expect run_command("make-up --sequences 2 --size 500 --seed 1").stdout == made_up
+    expect run_command("make-up --sequences 2 --size 500 --seed 2").stdout != made_up
+    expect run_command("pack - -o made", input: made_up) == CommandResult {}
+    expect run_command("info made") == prints("chr1\t500\nchr2\t500\n")
+    expect run_command("extract made") == prints(made_up)
+  })
+}
+
 test "pack reads a file or standard input" with scenarios {
   with_sample(() => {
     expect run_command("info ref") == prints("chr1\t22\nchr2\t4\n")
