@@ -1,0 +1,74 @@
+#!/usr/bin/env python3
+"""Compares the built program with plain Python, on 30 million letters and about 200,000 edits."""
+import os
+import random
+import subprocess
+
+rng = random.Random(1)
+
+
+def run(*arguments, text=None):
+    command = [os.environ["PROGRAM"], *arguments]
+    return subprocess.run(command, input=text, stdout=subprocess.PIPE, text=True, check=True).stdout
+
+
+def new_letters(size):
+    return "".join(rng.choices("ACGTacgtNnRy", k=size))
+
+
+fasta = run("make-up", "--size", "30000000")
+reference = "".join(fasta.splitlines()[1:])
+run("pack", "-", "-o", "ref", text=fasta)
+assert os.path.getsize("ref") < len(reference) * 0.26
+assert run("extract", "ref") == fasta
+
+# Each step keeps some letters and then makes one edit. A few edits are longer than a block.
+edits, pieces, forward, backward, bed, touched = [], [], {}, {}, [], []
+at = line_size = 0
+while at < len(reference) - 200_000:
+    kept = rng.randint(1, 250)
+    bed.append(f"chr1\t{at}\t{at + kept}\tkept")
+    pieces.append(reference[at:at + kept])
+    at += kept
+    line_size += kept
+    forward[at] = f"chr1:{line_size}\tunchanged"
+    backward[line_size] = f"chr1:{at}\tunchanged"
+
+    size = 150_000 if rng.random() < 0.0001 else rng.randint(1, 9)
+    action = rng.choice(["substitute", "delete", "insert-before"])
+    old = reference[at:at + size]
+    new = "" if action == "delete" else "K" + new_letters(size - 1)
+    edits.append(f"{action} chr1:{at + 1} {old} {new}")
+    touched.append(f"edit{len(edits)}")
+    bed.append(f"chr1\t{at - 1}\t{at + 1}\t{touched[-1]}")
+    if action == "substitute":
+        forward[at + 1] = f"chr1:{line_size + 1}\tsubstituted"
+        backward[line_size + 1] = f"chr1:{at + 1}\tsubstituted"
+    elif action == "delete":
+        forward[at + 1] = "-\tdeleted"
+    else:
+        backward[line_size + 1] = "-\tinserted"
+
+    pieces.append(new)
+    line_size += len(new)
+    at += 0 if action == "insert-before" else size
+
+line = "".join(pieces) + reference[at:]
+rng.shuffle(edits)
+for half in edits[::2], edits[1::2]:
+    run("edit", "ref", "-", "-l", "line", text="\n".join(half))
+
+assert run("extract", "ref", "-l", "line", "--raw") == line + "\n"
+
+starts = [rng.randrange(len(line) - 1000) for _ in range(2000)]
+regions = [f"chr1:{start + 1}-{start + 1000}" for start in starts]
+stretches = run("extract", "ref", "-l", "line", "--raw", *regions).splitlines()
+assert stretches == [line[start:start + 1000] for start in starts]
+
+for command, answers in ("to-line", forward), ("to-reference", backward):
+    positions = rng.sample(list(answers), 5000)
+    rows = run(command, "ref", "-l", "line", *(f"chr1:{position}" for position in positions))
+    assert rows.splitlines() == [f"chr1:{position}\t{answers[position]}" for position in positions]
+
+report = run("touched", "ref", "-", "-l", "line", text="\n".join(bed))
+assert [row.split("\t")[0] for row in report.splitlines()] == touched
