@@ -119,7 +119,7 @@ pub type Genome {
   unpacked: Unpacked? = none,
 }
 
-data Unpacked { offset: Size, letters: List<u8> }
+data Unpacked { sequence: Text, start: Size, letters: List<u8> }
 
 pub fn open(path: Path) -> Genome {
   file = io.open(path)
@@ -160,12 +160,12 @@ pub fn Genome.read<E>(edit self, name: Str, span: Span, handle: fn([u8]) fails E
 
   var at = span.start
   while at < span.end {
-    entry = sequence.blocks[at / @block_size]
     block_start = at - at % @block_size
-    if @unpacked?.offset != entry.offset {
+    if not (@unpacked is some(kept) and kept.start == block_start and kept.sequence == name) {
+      entry = sequence.blocks[at / @block_size]
       letters = read_block(@file, entry, min(@block_size, sequence.size - block_start))
         else fail Damaged { reason: "{@file.name} is damaged near {name}:{at + 1}" }
-      @unpacked = Unpacked { offset: entry.offset, letters }
+      @unpacked = Unpacked { sequence: name, start: block_start, letters }
     }
 
     unpacked = @unpacked else panic("the block was just read")

@@ -58,3 +58,12 @@ test "a change to any byte is noticed, and so is a file that's cut short" {
     expect read_everything() fails Damaged { .. }
   }
 }
+
+test "a directory that gives one block two sizes is damage, even with a right checksum" {
+  _ = pack_sample(20)
+  var reference = open("ref")
+  short_blocks = copy (try reference.sequences.get("a")).blocks
+  reference.sequences["b"] = Sequence { name: "b", size: 20, blocks: short_blocks }
+  expect reference.letters("a", 0, 3) == "GGG".bytes
+  expect reference.letters("b", 0, 20) fails Damaged { .. }
+}
