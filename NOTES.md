@@ -12,3 +12,16 @@
 5. Any other position converts to the same letter on the other side, and back again.
 6. A region is reported if an edit touched it, and only then.
 7. A damaged file, or a line with the wrong reference, gives an error and never wrong letters.
+
+## Other rules
+- A sequence's name is the first word of its header, and the rest isn't kept. Letters with no header are named `sequence`.
+- Blanks between letters are skipped. A repeated name, a sequence with no letters and a letter that isn't an IUPAC DNA code (such as U, X or -) are refused.
+- `pack` refuses an output that exists, both when it starts and just before it saves.
+- A line works with any reference that has the same names and letters in the same order, so a reference can be packed again.
+- Two edits overlap if they change the same letter, if an insertion is strictly inside the other, or if both insert into the same gap. An insertion's expected letters only confirm its place, and another edit may change them.
+- Giving a line an edit that it already has is an overlap. To take an edit back, make the line again.
+- A substitution that changes nothing is refused. One that keeps some of its letters counts as substituting them all.
+- A deleted or inserted position is an answer and not an error, so the exit code is 0.
+- A BED region of size 0 is the gap between two letters, printed as `7^8`. An edit touches it by spanning it or inserting there.
+- A region or a position that isn't in the genome is refused, and then nothing is printed.
+- If `extract` meets a damaged block, it stops there with exit code 3. What it has printed is right, but incomplete.
