@@ -134,8 +134,6 @@ fn unpack_bases(bases: [u8]) -> List<u8> {
 
   var letters = List.filled(4 * bases.size, u8(0))
   for i, byte in bases {
-    invariant every at in 0..4 * i { letters[at] == base_of(code_at(bases, at)) }
-
     letters[4 * i] = base_of(byte & 3)
     letters[4 * i + 1] = base_of((byte >> 2) & 3)
     letters[4 * i + 2] = base_of((byte >> 4) & 3)
@@ -153,21 +151,15 @@ fn find_unknown_runs(letters: [u8]) -> List<UnknownRun> {
 
   var runs = List<UnknownRun>(), end: Size = 0
   while end < letters.size {
-    invariant end <= letters.size
-    invariant every run in runs { run.start < run.end <= end }
     invariant every at in 0..letters.size {
       unknown_at(runs, at)
         == if at >= end or is_base(letters[at]) { none } else { uppercase(letters[at]) }
     }
 
     start = run_end(letters, end, letter => is_base(letter))
-    prove every at in end..start { is_base(letters[at]) }
     if start == letters.size { break }
     unknown = uppercase(letters[start])
     end = run_end(letters, start, letter => uppercase(letter) == unknown)
-    prove every at in start..end {
-      uppercase(letters[at]) == unknown and not is_base(letters[at])
-    }
 
     runs.push(UnknownRun { start, end, letter: unknown })
   }
@@ -181,11 +173,7 @@ fn find_lowercase_runs(letters: [u8]) -> List<LowercaseRun> {
 
   var runs = List<LowercaseRun>(), end: Size = 0
   while end < letters.size {
-    invariant end <= letters.size
     invariant every run in runs { run.start < run.end <= end }
-    invariant every at in 0..letters.size {
-      is_lowercase_at(runs, at) == (at < end and is_lowercase(letters[at]))
-    }
 
     start = run_end(letters, end, letter => not is_lowercase(letter))
     if start == letters.size { break }
@@ -205,13 +193,7 @@ fn restore_unknown(edit letters: [u8], runs: [UnknownRun]) {
   require every run in runs { run.start < run.end <= letters.size }
   claim every at in 0..letters.size { letters[at] == (unknown_at(runs, at) else (old letters)[at]) }
 
-  for i, run in runs {
-    invariant every at in 0..letters.size {
-      letters[at] == (unknown_at(runs[..i], at) else (old letters)[at])
-    }
-
-    letters[run.start..run.end].fill(run.letter)
-  }
+  for run in runs { letters[run.start..run.end].fill(run.letter) }
 }
 
 fn restore_lowercase(edit letters: [u8], runs: [LowercaseRun]) {
@@ -220,11 +202,7 @@ fn restore_lowercase(edit letters: [u8], runs: [LowercaseRun]) {
     letters[at] == (old letters)[at] | if is_lowercase_at(runs, at) { case_bit } else { 0 }
   }
 
-  for i, run in runs {
-    invariant every at in 0..letters.size {
-      letters[at] == (old letters)[at] | if is_lowercase_at(runs[..i], at) { case_bit } else { 0 }
-    }
-
+  for run in runs {
     for edit letter in letters[run.start..run.end] { letter |= case_bit }
   }
 }

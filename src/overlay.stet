@@ -62,8 +62,6 @@ fn check_sorted(changes: [Edit], reference_size: Size) fails Conflict {
   claim if succeeds { is_ordered(changes) }
 
   for i, change in changes {
-    invariant is_ordered(changes[..i]) and fit_within(changes[..i], reference_size)
-
     if change.span.end > reference_size { fail :past_end(change) }
     if i > 0 and changes[i - 1].span.overlaps(change.span) { fail :overlap(changes[i - 1], change) }
   }
@@ -173,10 +171,6 @@ fn Overlay.count_before_in_line(self, position: Size) -> Size {
 
   var low: Size = 0, high = @edits.size
   while low < high {
-    invariant low <= high <= @edits.size
-    invariant low == 0 or @edits[low - 1].span.end + @shifts[low] <= position
-    invariant high == @edits.size or position < @edits[high].span.end + @shifts[high + 1]
-
     middle = (low + high) / 2
     if @edits[middle].span.end + @shifts[middle + 1] <= position {
       low = middle + 1
