@@ -67,3 +67,38 @@ test "a directory that gives one block two sizes is damage, even with a right ch
   expect reference.letters("a", 0, 3) == "GGG".bytes
   expect reference.letters("b", 0, 20) fails Damaged { .. }
 }
+
+fn fingerprint_of(text: Str, block_size: BlockSize) -> List<u8> {
+  io.save("fasta", text)
+  io.save_with("ref", write => pack(io.reader("fasta"), write, block_size))
+  open("ref").fingerprint
+}
+
+// Saved lines hold this hash, so a change to it would cut them off from a reference that's packed
+// again.
+test "the fingerprint is a hash of every name and letter, however they're laid out" {
+  text = each(">a\nGGG\n>b\n{letters}\n", ">a first\r\nG G\r\n\r\nG\r\n>b\r\n{letters}")
+  expect fingerprint_of(text, each(1, 3, 8, 100)) == sha256.sha256(">a\nGGG>b\n{letters}")
+}
+
+test "no two genomes share a fingerprint" {
+  var genomes: List<Text> = [
+    ">a\nGGG\n>b\n{letters}",
+    ">a\nGGG\n>c\n{letters}",
+    ">b\nGGG\n>a\n{letters}",
+    ">b\n{letters}\n>a\nGGG",
+    ">a\nGGG{letters[..1]}\n>b\n{letters[1..]}",
+    ">aG\nGG\n>b\n{letters}",
+    ">a\nGGGb{letters}",
+    ">a\nGGG\n>b\n{letters}A",
+    ">a\nGGG\n>b\n{letters}\n>c\nA",
+  ]
+
+  for at, letter in letters.bytes {
+    for other in [u8('K'), letter ^ 0x20] {
+      genomes.push(">a\nGGG\n>b\n{letters[..at]}{Char(other)}{letters[at + 1..]}")
+    }
+  }
+
+  expect Set.of(genomes.map(text => fingerprint_of(text, 8))).size == genomes.size
+}

@@ -144,6 +144,42 @@ test "a line only works with its own reference" with scenarios {
   })
 }
 
+test "every command refuses a line whose reference has other names or letters" with scenarios {
+  other = each(
+    sample.replace("chr2", "chr3"),
+    sample.replace("GGCC", "GGCA"),
+    ">chr2\nGGCC\n>chr1\nACGTacgtNNnnRYACGTACGT\n",
+  )
+
+  with_line(() => {
+    before = read_file_bytes("line")
+    expect run_command("pack - -o other", input: other) == CommandResult {}
+    write_file("bed", "chr1 0 8")
+    write_file("more", "delete chr1:1 A")
+    for command in [
+      "info other",
+      "extract other",
+      "edit other more",
+      "edits other",
+      "to-line other chr1:1",
+      "to-reference other chr1:1",
+      "touched other bed",
+    ] {
+      expect run_command("{command} -l line") == stops(1, "line is a line of a different reference")
+    }
+
+    expect read_file_bytes("line") == before
+  })
+}
+
+test "a line works with its reference when that's packed again" with scenarios {
+  with_line(() => {
+    rewrapped = ">chr1 the long one\nACGTacgtNN\nnnRYACGTACGT\n>chr2\nGG CC"
+    expect run_command("pack - -o again", input: rewrapped) == CommandResult {}
+    expect run_command("extract again -l line --raw") == prints("ATGTggacnnRYACGTACGTNN\nGGCC\n")
+  })
+}
+
 test "a change to any byte of a line is noticed" with scenarios {
   with_line(() => {
     saved = read_file_bytes("line") else panic("it was just made")

@@ -72,3 +72,10 @@ for command, answers in ("to-line", forward), ("to-reference", backward):
 
 report = run("touched", "ref", "-", "-l", "line", text="\n".join(bed))
 assert [row.split("\t")[0] for row in report.splitlines()] == touched
+
+# A reference that differs in one letter, hundreds of blocks in, isn't the line's.
+run("pack", "-", "-o", "other", text=f">chr1\n{reference[:-1]}K")
+command = [os.environ["PROGRAM"], "extract", "other", "chr1:1-9", "-l", "line"]
+refused = subprocess.run(command, capture_output=True, text=True)
+assert (refused.returncode, refused.stdout) == (1, "")
+assert refused.stderr == "cropgen: line is a line of a different reference\n"
