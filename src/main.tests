@@ -3,7 +3,7 @@ import server/scenarios {
   CommandResult, check_all_or_nothing, check_concurrent, read_file, read_file_bytes, run_command,
   write_file,
 }
-import ./model { Model }
+import ./model { Model, Sequence }
 
 //                     1234567890123456789012
 const sample = ">chr1\nACGTacgtNNnnRYACGTACGT\n>chr2 the short one\nGGCC\n"
@@ -234,31 +234,36 @@ test "a whole sequence can be deleted" with scenarios {
 }
 
 test "a line matches the model, whatever edits are tried" (steps: List<model.Step>) with scenarios {
-  scenarios.run(main, autostart: false, files: [("fasta", ">s\n{model.reference}")], () => {
+  fasta = Sequence.all.map(sequence => ">{sequence.name}\n{sequence.reference}\n").join("")
+  scenarios.run(main, autostart: false, files: [("fasta", fasta)], () => {
     expect run_command("pack fasta -o ref") == CommandResult {}
     expect run_command("edit ref - -l line") == CommandResult {}
-    var line = Model.new()
+    var models = Sequence.all.map(sequence => Model.new(sequence))
     for step in steps {
       outcome = run_command("edit ref - -l line", input: step.text())
-      if line.add(step) {
+      if models[Int(step.sequence)].add(step) {
         expect outcome == CommandResult {}
       } else {
         expect outcome.exit_code == 1 and outcome.stderr.contains("overlaps")
       }
     }
 
-    expect_every_stretch(line)
-    expect_every_position(line)
-    expect_every_annotation(line)
+    for line in models {
+      expect_every_stretch(line)
+      expect_every_position(line)
+    }
+
+    expect_every_annotation(models)
   })
 }
 
 fn expect_every_stretch(line: Model) {
+  name = line.sequence.name
   letters = line.cells().map(cell => cell.letter).utf8_lossy()
-  var regions = "s", expected = "{letters}\n"
+  var regions = "{name}", expected = "{letters}\n"
   for last in 1..=letters.size {
     for first in 1..=last {
-      regions.add(" s:{first}-{last}")
+      regions.add(" {name}:{first}-{last}")
       expected.add("{letters[first - 1..last]}\n")
     }
   }
@@ -267,15 +272,16 @@ fn expect_every_stretch(line: Model) {
 }
 
 fn expect_every_position(line: Model) {
+  name = line.sequence.name
   cells = line.cells()
   var positions = "", expected = ""
-  for position in 1..=model.reference.size {
-    positions.add(" s:{position}")
+  for position in 1..=line.sequence.reference.size {
+    positions.add(" {name}:{position}")
     expected.add(
       if cells.find_where(cell => cell.origin == position) is some(i) {
-        "s:{position}\ts:{i + 1}\t{cells[i].status}\n"
+        "{name}:{position}\t{name}:{i + 1}\t{cells[i].status}\n"
       } else {
-        "s:{position}\t-\tdeleted\n"
+        "{name}:{position}\t-\tdeleted\n"
       }
     )
   }
@@ -283,9 +289,9 @@ fn expect_every_position(line: Model) {
   expect run_command("to-line ref -l line {positions}") == prints(expected)
 
   for i, cell in cells {
-    origin = if cell.origin is some(position) { "s:{position}" } else { "-" }
-    expect run_command("to-reference ref -l line s:{i + 1}")
-      == prints("s:{i + 1}\t{origin}\t{cell.status}\n")
+    origin = if cell.origin is some(position) { "{name}:{position}" } else { "-" }
+    expect run_command("to-reference ref -l line {name}:{i + 1}")
+      == prints("{name}:{i + 1}\t{origin}\t{cell.status}\n")
   }
 }
 
@@ -317,18 +323,50 @@ test "a position has to be on the side that it's converted from" with scenarios 
   })
 }
 
-fn expect_every_annotation(line: Model) {
-  var bed = "", expected = List<Text>()
-  for last in 1..=model.reference.size {
-    for first in 1..=last {
-      bed.add("s {first - 1} {last} {first}to{last}\n")
-      if line.is_touched(first, last) { expected.push("{first}to{last}") }
+// Tries every gap and every stretch in one BED file, whose rows go back and forth between
+// sequences.
+fn expect_every_annotation(models: [Model]) {
+  var bed = "", expected = ""
+  for end in 0..=Sequence.s.reference.size {
+    for line in models.filter(line => end <= line.sequence.reference.size) {
+      name = line.sequence.name
+      bed.add("{name} {end} {end} gap\n")
+      if line.is_gap_touched(end) {
+        expected.add("gap\t{name}:{end}^{end + 1}\t{line.edits_in(2 * end + 1, 2 * end + 1)}\n")
+      }
+
+      for first in 1..=end {
+        bed.add("{name} {first - 1} {end} gene\n")
+        if line.is_touched(first, end) {
+          range = model.range_text(first, end)
+          expected.add("gene\t{name}:{range}\t{line.edits_in(2 * first, 2 * end)}\n")
+        }
+      }
     }
   }
 
-  outcome = run_command("touched ref - -l line", input: bed)
-  expect outcome.exit_code == 0
-  expect outcome.stdout.lines().map(row => "{row.cut('\t').0}") == expected
+  expect run_command("touched ref - -l line", input: bed) == prints(expected)
+}
+
+test "a gap is touched by an insertion there, and not by an edit that ends there" with scenarios {
+  bed = """
+    chr1 0 0 start
+    chr1 1 1 before_substitution
+    chr1 2 2 after_substitution
+    chr1 4 4 site
+    chr1 6 6 before_deletion
+    chr1 10 10 after_deletion
+    chr1 22 22 end
+    chr2 4 4 same_place_elsewhere
+    """
+
+  with_line(() => {
+    expect run_command("touched ref - -l line", input: bed) == prints("""
+      site\tchr1:4^5\tinsertion of 2 letters after chr1:4
+      end\tchr1:22^23\tinsertion of 2 letters after chr1:22
+
+      """)
+  })
 }
 
 test "touched lists each touched region with its edits" with scenarios {

@@ -1,16 +1,20 @@
-// A slow and obvious model of a line with one sequence, "s". It's written from the spec and the
+// A slow and obvious model of each of a line's two sequences. It's written from the spec and the
 // README, and calls none of the program's code. Positions count from 1, as a user's do.
 
-pub const reference = "ACgtNNnRac"
+pub table Sequence | reference: Str {
+  s                | "ACgtNNnRac"
+  t                | "gTaCCn"
+}
 
 pub type Place = Int where 1 <= it <= 10
 type Length = Int where 1 <= it <= 3
 type Action = substitute | delete | insert_before | insert_after
 
-pub data Step { action: Action, first: Place, length: Length }
+pub data Step { sequence: Sequence, action: Action, place: Place, length: Length }
 
-fn Step.last(self) -> Int { min(@first + @length - 1, reference.size) }
-fn Step.expected(self) -> Str { reference[@first - 1..@last()] }
+fn Step.first(self) -> Int { (@place - 1) % @sequence.reference.size + 1 }
+fn Step.last(self) -> Int { min(@first() + @length - 1, @sequence.reference.size) }
+fn Step.expected(self) -> Str { @sequence.reference[@first() - 1..@last()] }
 
 fn Step.letters(self) -> Str {
   match @action {
@@ -21,21 +25,38 @@ fn Step.letters(self) -> Str {
 }
 
 pub fn Step.text(self) -> Text {
-  "{@action.name.replace("_", "-")} s:{@first} {@expected()} {@letters()}"
+  "{@action.name.replace("_", "-")} {@sequence.name}:{@first()} {@expected()} {@letters()}"
+}
+
+pub fn range_text(first: Int, last: Int) -> Text {
+  if first == last { "{first}" } else { "{first}-{last}" }
+}
+
+// How a report names this edit.
+fn Step.description(self) -> Text {
+  name = @sequence.name
+  gap = @slots()[0] / 2
+  place = if gap == 0 { "before {name}:1" } else { "after {name}:{gap}" }
+  match @action {
+    :substitute => "substitution of {name}:{range_text(@first(), @last())}"
+    :delete => "deletion of {name}:{range_text(@first(), @last())}"
+    :insert_before | :insert_after =>
+      "insertion of {@length.with_noun("letter", "letters")} {place}"
+  }
 }
 
 // Slot 2p is the reference's letter p, and slot 2p + 1 is the gap after it.
 fn Step.slots(self) -> List<Int> {
   match @action {
-    :insert_before => [2 * @first - 1]
+    :insert_before => [2 * @first() - 1]
     :insert_after => [2 * @last() + 1]
-    :substitute | :delete => List.filled_by(2 * (@last() - @first) + 1, i => 2 * @first + i)
+    :substitute | :delete => List.filled_by(2 * (@last() - @first()) + 1, i => 2 * @first() + i)
   }
 }
 
-pub type Model { steps: List<Step> = [] }
+pub type Model { pub readonly sequence: Sequence, steps: List<Step> = [] }
 
-pub fn Model.new() -> Model { Model {} }
+pub fn Model.new(sequence: Sequence) -> Model { Model { sequence } }
 
 // Returns false if the step overlaps an earlier one.
 pub fn Model.add(edit self, step: Step) -> Bool {
@@ -50,6 +71,7 @@ fn Model.step_at(self, slot: Int) -> Step? { @steps.filter(step => step.slots().
 pub data Cell { letter: u8, origin: Int?, status: Text }
 
 pub fn Model.cells(self) -> List<Cell> {
+  reference = @sequence.reference
   var cells = List<Cell>()
   for slot in 1..=2 * reference.size + 1 {
     origin = slot / 2
@@ -60,7 +82,7 @@ pub fn Model.cells(self) -> List<Cell> {
         }
       } else if step.action is :substitute and slot % 2 == 0 {
         cells.push(Cell {
-          letter: step.letters()[origin - step.first],
+          letter: step.letters()[origin - step.first()],
           origin,
           status: "substituted",
         })
@@ -79,4 +101,17 @@ pub fn Model.is_touched(self, first: Int, last: Int) -> Bool {
   start = origins.find(first) else return true
   origins[start..].first_items(last - first + 1)
     != List.filled_by(last - first + 1, i => some(first + i))
+}
+
+// The gap after a letter is touched by an edit that spans it or inserts there.
+pub fn Model.is_gap_touched(self, after: Int) -> Bool { @step_at(2 * after + 1) is not none }
+
+// Lists the edits that have any of these slots, in the order of their places.
+pub fn Model.edits_in(self, first_slot: Int, last_slot: Int) -> Text {
+  var found = List<Text>()
+  for slot in first_slot..=last_slot {
+    if @step_at(slot) is some(step) { found.push_unique(step.description()) }
+  }
+
+  found.join(", ")
 }
