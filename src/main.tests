@@ -1,7 +1,7 @@
 // These tests run the real main on a simulated machine.
 import server/scenarios {
   CommandResult, check_all_or_nothing, check_concurrent, read_file, read_file_bytes, run_command,
-  write_file,
+  start_command, write_file,
 }
 import ./model { Model, Sequence }
 
@@ -49,6 +49,28 @@ test "pack replaces nothing, and leaves nothing if it's refused" with scenarios 
     expect run_command("pack - -o bad", input: ">a\nACGU\n")
       == stops(1, "line 2: 'U' isn't a DNA letter")
     expect read_file_bytes("bad") is none
+  })
+}
+
+test "pack keeps a reference that another run made while it was packing" with scenarios {
+  with_sample(() => {
+    slow = start_command("pack - -o new")
+    slow.type_text(">slow\nAC")
+    expect slow.wait_for_exit(1s) is none
+    expect run_command("pack fasta -o new") == CommandResult {}
+
+    slow.close_input()
+    expect slow.wait_for_exit(1s) == 3
+    expect slow.stderr() == "cropgen: new: it already exists\n"
+    expect read_file_bytes("new") == read_file_bytes("ref")
+  })
+}
+
+test "pack refuses a name that's taken without waiting for its input" with scenarios {
+  with_sample(() => {
+    waiting = start_command("pack - -o ref")
+    expect waiting.wait_for_exit(1s) == 3
+    expect waiting.stderr() == "cropgen: ref: it already exists\n"
   })
 }
 
