@@ -29,7 +29,7 @@ fn check_unused(path: Path) {
 
 pub fn info(reference_path: Path, line_path: Path?) {
   line = load_line(line_path, genome.open(reference_path))
-  for name, overlay in line.overlays { Console.print("{name}\t{overlay.size()}") }
+  for name, overlay in line.overlays { Console.print("{name}\t{overlay.size}") }
 }
 
 pub fn extract(reference_path: Path, line_path: Path?, asked: [Text], is_raw: Bool) {
@@ -129,7 +129,7 @@ fn converted_row(line: Line, direction: Direction, position: Str) -> Text {
       overlay.to_line(index)
     }
     :to_reference => {
-      letter.check_within(overlay.size())
+      letter.check_within(overlay.size)
       overlay.to_reference(index)
     }
   }

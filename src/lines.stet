@@ -37,11 +37,11 @@ pub fn Line.overlay(self, name: Str) -> read Overlay {
 // Reads a region of this line. A sequence's name stands for all of it, even if it has a colon.
 pub fn Line.find_region(self, text: Str) -> Region {
   if @overlays.has(text) or not text.has(':') {
-    return Region { sequence: text, span: Span { start: 0, end: @overlay(text).size() } }
+    return Region { sequence: text, span: Span { start: 0, end: @overlay(text).size } }
   }
 
   region = places.parse_region(text)
-  region.check_within(@overlay(region.sequence).size())
+  region.check_within(@overlay(region.sequence).size)
   region
 }
 

@@ -5,13 +5,14 @@ import ./places { Span }
 
 pub type Overlay {
   pub readonly reference_size: Size,
+  pub readonly size: Size,  // The size of the line's sequence.
   pub readonly edits: List<Edit>,
   shifts: List<Int>,  // shifts[i] is how far the first i edits move the letters after them.
 }
   // No two edits overlap, and they're in order.
   claim is_ordered(@edits)
   claim every change in @edits { change.span.end <= @reference_size }
-  claim are_shifts(@shifts, @edits)
+  claim are_shifts(@shifts, @edits) and @size == @reference_size + @shifts[@edits.size]
 
 spec fn is_ordered(changes: [Edit]) -> Bool {
   every j in 0..changes.size {
@@ -37,7 +38,8 @@ pub fn Overlay.new(reference_size: Size, take changes: List<Edit>) -> Overlay fa
 
   changes.sort_by(change => (change.span.start, change.span.end))
   check_sorted(changes, reference_size)
-  Overlay { reference_size, shifts: running_shifts(changes), edits: changes }
+  shifts = running_shifts(changes)
+  Overlay { reference_size, size: reference_size + shifts[changes.size], edits: changes, shifts }
 }
 
 spec fn fit_within(changes: [Edit], size: Int) -> Bool {
@@ -84,17 +86,17 @@ spec fn edited(reference: [u8], changes: [Edit]) -> [u8] {
     + reference[last.span.end..]
 }
 
-// The size of the line's sequence.
-pub fn Overlay.size(self) -> Size { @reference_size + @shifts[@edits.size] }
-
 // Some of a line's letters, which are either a stretch of the reference or part of an edit.
 pub type Piece = reference(Span) | edited([u8])
 
 // Returns the piece that a span of the line begins with.
 pub fn Overlay.first_piece(self, span: Span) -> Piece {
-  require span.start < span.end <= @size()
+  require span.start < span.end <= @size
+  claim never panics
+  claim terminates
 
   i = @count_before_in_line(span.start)
+  proof stays_inside(self, i)
   start = span.start - @shifts[i]
   next = @edits.get(i) else return :reference(Span { start, end: start + span.size() })
   if start < next.span.start {
@@ -109,6 +111,8 @@ pub type Mapping = unchanged(Size) | substituted(Size) | deleted | inserted
 
 pub fn Overlay.to_line(self, position: Size) -> Mapping {
   require position < @reference_size
+  claim never panics
+  claim terminates
 
   // A position is reported as deleted exactly when a deletion covers it.
   claim (result is :deleted)
@@ -118,8 +122,10 @@ pub fn Overlay.to_line(self, position: Size) -> Mapping {
   }
 
   claim result is not :inserted
+  claim if result is :unchanged(moved) | :substituted(moved) { moved < @size }
 
   i = @count_before_in_reference(position)
+  proof stays_inside(self, i)
   if @edits.get(i) is some(next) and next.span.start <= position {
     return if next.kind() is :deletion { :deleted } else { :substituted(position + @shifts[i]) }
   }
@@ -130,11 +136,14 @@ pub fn Overlay.to_line(self, position: Size) -> Mapping {
 spec fn covers(span: Span, position: Int) -> Bool { span.start <= position < span.end }
 
 pub fn Overlay.to_reference(self, position: Size) -> Mapping {
-  require position < @size()
+  require position < @size
+  claim never panics
+  claim terminates
   claim result is not :deleted
   claim if result is :unchanged(origin) | :substituted(origin) { origin < @reference_size }
 
   i = @count_before_in_line(position)
+  proof stays_inside(self, i)
   origin = position - @shifts[i]
   if @edits.get(i) is some(next) and next.span.start <= origin {
     return if next.kind() is :insertion { :inserted } else { :substituted(origin) }
@@ -145,6 +154,8 @@ pub fn Overlay.to_reference(self, position: Size) -> Mapping {
 
 // Returns the edits that touch a span of the reference.
 pub fn Overlay.touching(self, span: Span) -> [Edit] {
+  claim never panics
+  claim terminates
   claim every change in result { @edits.has(change) and change.span.overlaps(span) }
   claim every change in @edits {
     if change.span.overlaps(span) { result.has(change) }
@@ -172,6 +183,7 @@ fn Overlay.count_before_in_line(self, position: Size) -> Size {
   var low: Size = 0, high = @edits.size
   while low < high {
     middle = (low + high) / 2
+    proof stays_inside(self, middle + 1)
     if @edits[middle].span.end + @shifts[middle + 1] <= position {
       low = middle + 1
     } else {
@@ -184,8 +196,8 @@ fn Overlay.count_before_in_line(self, position: Size) -> Size {
 
 // A piece is exactly the next letters of the edited sequence, and there's at least one of them.
 pub proof fn pieces_are_exact(overlay: Overlay, reference: [u8], span: Span) {
-  require reference.size == overlay.reference_size, span.start < span.end <= overlay.size()
-  claim edited(reference, overlay.edits).size == overlay.size()
+  require reference.size == overlay.reference_size, span.start < span.end <= overlay.size
+  claim edited(reference, overlay.edits).size == overlay.size
   claim match overlay.first_piece(span) {
     :reference(source) => source.end <= reference.size
       and 0 < source.size() <= span.size()
@@ -202,17 +214,13 @@ pub proof fn pieces_are_exact(overlay: Overlay, reference: [u8], span: Span) {
 // of every reference, so a neighbor wouldn't do.
 pub proof fn positions_keep_their_letters(overlay: Overlay, reference: [u8], position: Size) {
   require reference.size == overlay.reference_size, position < reference.size
-  claim if overlay.to_line(position) returns mapping {
-    if mapping is :unchanged(moved) {
-      edited(reference, overlay.edits).get(moved) == reference[position]
-    }
+  claim if overlay.to_line(position) is :unchanged(moved) {
+    edited(reference, overlay.edits).get(moved) == reference[position]
   }
 
-  claim if overlay.to_line(position) returns mapping {
-    every change in overlay.edits {
-      if mapping is :substituted(moved) and covers(change.span, position) {
-        edited(reference, overlay.edits).get(moved) == change.letters[position - change.span.start]
-      }
+  claim every change in overlay.edits {
+    if overlay.to_line(position) is :substituted(moved) and covers(change.span, position) {
+      edited(reference, overlay.edits).get(moved) == change.letters[position - change.span.start]
     }
   }
 
@@ -222,17 +230,28 @@ pub proof fn positions_keep_their_letters(overlay: Overlay, reference: [u8], pos
 // The two directions agree. So a position of the line is reported as inserted exactly when no
 // position of the reference leads to it, and no two positions share a counterpart.
 pub proof fn directions_agree(overlay: Overlay, in_reference: Size, in_line: Size) {
-  require in_reference < overlay.reference_size, in_line < overlay.size()
-  claim if overlay.to_line(in_reference) returns forward {
-    if overlay.to_reference(in_line) returns back {
-      (forward == :unchanged(in_line)) == (back == :unchanged(in_reference))
-        and (forward == :substituted(in_line)) == (back == :substituted(in_reference))
-    }
-  }
+  require in_reference < overlay.reference_size, in_line < overlay.size
+
+  spec forward = overlay.to_line(in_reference)
+  spec back = overlay.to_reference(in_line)
+  claim (forward == :unchanged(in_line)) == (back == :unchanged(in_reference))
+  claim (forward == :substituted(in_line)) == (back == :substituted(in_reference))
 
   i = overlay.count_before_in_reference(in_reference)
   j = overlay.count_before_in_line(in_line)
   ends_rise(overlay.edits, overlay.shifts, min(i, j), max(i, j))
+}
+
+// The untouched letters before edit `i`, and that edit's own, are moved to places inside the line.
+proof fn stays_inside(overlay: Overlay, i: Int) {
+  require 0 <= i <= overlay.edits.size
+  claim 0 <= untouched_start(overlay.edits, i) + overlay.shifts[i]
+  claim untouched_end(overlay.edits, i, overlay.reference_size)
+      + overlay.shifts[i]
+      + (overlay.edits.get(i)?.letters.size else 0)
+    <= overlay.size
+
+  layout(repeated_byte(0, overlay.reference_size), overlay.edits, overlay.shifts, i)
 }
 
 // Edits are in the same order in the line as in the reference.

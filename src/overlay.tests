@@ -56,7 +56,7 @@ fn sample() -> Overlay {
 
 test "every stretch of a line is made of the right pieces" {
   line = "ttACCnnACgg".bytes
-  expect sample().size() == line.size
+  expect sample().size == line.size
   for start in 0..line.size {
     for end in start..=line.size {
       expect sample().letters("ACGTACGTAC", start, end) == line[start..end]
