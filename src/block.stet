@@ -49,6 +49,29 @@ pub fn Block.unpack(self) -> List<u8> {
   letters
 }
 
+// Whether these bytes are a saved block that holds exactly these letters.
+pub spec fn is_saved_as(letters: [u8], saved: [u8]) -> Bool {
+  any packed: Block {
+    bytes.spells(saved, packed)
+      and packed.size == letters.size
+      and every at in 0..letters.size { packed.letter(at) == letters[at] }
+  }
+}
+
+pub fn encode(letters: [u8]) -> List<u8> {
+  claim is_saved_as(letters, result)
+
+  bytes.encode(pack(letters))
+}
+
+pub fn decode(saved: [u8]) -> List<u8>? {
+  claim every letters: List<u8> {
+    if is_saved_as(letters, saved) { result == letters }
+  }
+
+  bytes.try_decode<Block>(saved)?.unpack()
+}
+
 // What a block means: the letter that it holds at each position.
 spec fn Block.letter(self, at: Int) -> u8 {
   rebuilt(code_at(@bases, at), unknown_at(@unknown, at), is_lowercase_at(@lowercase, at))

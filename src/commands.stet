@@ -93,9 +93,7 @@ fn read_edits(take input: io.Reader, edit reference: Genome) -> Map<Text, List<E
 fn confirm(request: Request, edit reference: Genome) -> Edit {
   region = request.region
   region.check_within(reference.size_of(region.sequence))
-  var found = List<u8>()
-  reference.read(region.sequence, region.span, letters => found.extend(letters))
-  request.confirm(found)
+  request.confirm(reference.letters(region.sequence, region.span))
 }
 
 pub fn list_edits(reference_path: Path, line_path: Path) {

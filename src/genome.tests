@@ -11,10 +11,8 @@ fn pack_sample(block_size: BlockSize) -> List<u8> {
   io.read("ref")
 }
 
-fn Genome.letters(edit self, name: Str, start: Size, end: Size) -> List<u8> {
-  var found = List<u8>()
-  @read(name, Span { start, end }, piece => found.extend(piece))
-  found
+fn Genome.stretch(edit self, name: Str, start: Size, end: Size) -> List<u8> {
+  @letters(name, Span { start, end })
 }
 
 test "every stretch reads back, wherever the blocks end" {
@@ -22,10 +20,10 @@ test "every stretch reads back, wherever the blocks end" {
   var reference = open("ref")
   for start in 0..=letters.size {
     for end in start..=letters.size {
-      expect reference.letters("b", start, end) == letters.bytes[start..end]
+      expect reference.stretch("b", start, end) == letters.bytes[start..end]
     }
 
-    expect reference.letters("a", 0, 3) == "GGG".bytes
+    expect reference.stretch("a", 0, 3) == "GGG".bytes
   }
 }
 
@@ -37,13 +35,13 @@ test "a stretch is read from its own blocks alone" {
 
   io.save("ref", saved)
   var reference = open("ref")
-  expect reference.letters("b", 10, 15) == letters.bytes[10..15]
-  expect reference.letters("b", 10, 16) fails Damaged { reason: "ref is damaged near b:16" }
+  expect reference.stretch("b", 10, 15) == letters.bytes[10..15]
+  expect reference.stretch("b", 10, 16) fails Damaged { reason: "ref is damaged near b:16" }
 }
 
 fn read_everything() -> List<u8> {
   var reference = open("ref")
-  reference.letters("a", 0, 3) + reference.letters("b", 0, letters.size)
+  reference.stretch("a", 0, 3) + reference.stretch("b", 0, letters.size)
 }
 
 test "a change to any byte is noticed, and so is a file that's cut short" {
@@ -64,8 +62,8 @@ test "a directory that gives one block two sizes is damage, even with a right ch
   var reference = open("ref")
   short_blocks = copy (try reference.sequences.get("a")).blocks
   reference.sequences["b"] = Sequence { name: "b", size: 20, blocks: short_blocks }
-  expect reference.letters("a", 0, 3) == "GGG".bytes
-  expect reference.letters("b", 0, 20) fails Damaged { .. }
+  expect reference.stretch("a", 0, 3) == "GGG".bytes
+  expect reference.stretch("b", 0, 20) fails Damaged { .. }
 }
 
 fn fingerprint_of(text: Str, block_size: BlockSize) -> List<u8> {

@@ -7,7 +7,7 @@ import bytes { Bytes }
 import crc
 import ./edits { Edit }
 import ./failures { Damaged, Refused }
-import ./genome { Genome }
+import ./genome { Genome, Given }
 import ./overlay { Overlay }
 import ./places { Region, Span }
 
@@ -48,11 +48,11 @@ pub fn Line.find_region(self, text: Str) -> Region {
 // Passes the letters of a region of this line to `handle`, in pieces.
 pub fn Line.read<E>(self, edit reference: Genome, region: Region, handle: fn([u8]) fails E) {
   changes = @overlay(region.sequence)
-  var at = region.span.start
+  var at = region.span.start, given: Given = proof_only([])
   while at < region.span.end {
     match changes.first_piece(Span { start: at, end: region.span.end }) {
       :reference(source) => {
-        reference.read(region.sequence, source, handle)
+        reference.read(region.sequence, source, edit given, handle)
         at += source.size()
       }
       :edited(letters) => {
