@@ -41,13 +41,14 @@ pub fn extract(reference_path: Path, line_path: Path?, asked: [Text], is_raw: Bo
   regions = titles.map(title => line.find_region(title))
   io.with_stdout(write => {
     for i, region in regions {
+      var given = genome.nothing_given()
       if is_raw {
-        line.read(edit reference, region, write)
+        line.read(edit reference, region, edit given, write)
         write("\n")
       } else {
         write(">{titles[i]}\n")
         var wrapper = fasta.Wrapper.new()
-        line.read(edit reference, region, letters => wrapper.add(letters, write))
+        line.read(edit reference, region, edit given, letters => wrapper.add(letters, write))
         wrapper.finish(write)
       }
     }

@@ -203,6 +203,8 @@ spec fn is_saved_at(letters: [u8], contents: [u8], entry: BlockEntry) -> Bool {
 // All the letters that a read has passed to its `handle`. Only claims can see it.
 pub type Given = ProofOnly<List<u8>>
 
+pub fn nothing_given() -> Given { proof_only([]) }
+
 // A read has to call its `handle` through this, or its claims wouldn't see the call.
 pub fn give<E>(letters: [u8], edit given: Given, handle: fn([u8]) fails E) {
   handle(letters)
@@ -284,7 +286,7 @@ pub fn Genome.letters(edit self, name: Str, span: Span) -> List<u8> {
     }
   }
 
-  var found = List<u8>(), given: Given = proof_only([])
+  var found = List<u8>(), given = nothing_given()
   @read(name, span, edit given, piece => {
     invariant found == given
 

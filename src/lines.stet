@@ -7,8 +7,8 @@ import bytes { Bytes }
 import crc
 import ./edits { Edit }
 import ./failures { Damaged, Refused }
-import ./genome { Genome, Given }
-import ./overlay { Overlay }
+import ./genome { Genome, Given, Source }
+import ./overlay { Overlay, edited }
 import ./places { Region, Span }
 
 const magic = "CROPLIN1"
@@ -45,21 +45,98 @@ pub fn Line.find_region(self, text: Str) -> Region {
   region
 }
 
+// Whether the region is in this line, and its sequence's overlay is the right size for the
+// reference.
+fn Line.has_region(self, reference: Genome, region: Region) -> Bool {
+  @overlays.get(region.sequence) is some(changes)
+    and region.span.end <= changes.size
+    and reference.sequences.get(region.sequence)?.size == changes.reference_size
+}
+
 // Passes the letters of a region of this line to `handle`, in pieces.
-pub fn Line.read<E>(self, edit reference: Genome, region: Region, handle: fn([u8]) fails E) {
-  changes = @overlay(region.sequence)
-  var at = region.span.start, given: Given = proof_only([])
+pub fn Line.read<E>(
+  self,
+  edit reference: Genome,
+  region: Region,
+  edit given: Given,
+  handle: fn([u8]) fails E,
+) {
+  require @has_region(reference, region)
+  claim never panics
+  claim never uses files except [files.read]
+  claim identical(reference.sequences, old reference.sequences)
+  claim every source: Source {
+    if (old reference).has(source) { reference.has(source) }
+  }
+
+  // It gives exactly that stretch of the edited sequence. If it fails, what it gave is right but
+  // incomplete.
+  claim every source: Source {
+    if (old reference).has(source) and source.name == region.sequence {
+      whole = edited(source.letters, @overlays[source.name].edits)
+      region.span.end <= whole.size
+        and if succeeds {
+          given == old given + whole[region.span.start..region.span.end]
+        } else {
+          genome.has_begun(old given, given, whole[region.span.start..region.span.end])
+        }
+    }
+  }
+
+  claim every source: Source {
+    if (old reference).has(source) and source.name == region.sequence { never fails Damaged }
+  }
+
+  changes = @overlays[region.sequence]
+  var at = region.span.start
+  prove every source: Source {
+    if reference.has(source) and source.name == region.sequence {
+      edited(source.letters, changes.edits).size == changes.size
+    }
+  } by {
+    overlay.size_is_exact(changes, source.letters)
+  }
+
   while at < region.span.end {
-    match changes.first_piece(Span { start: at, end: region.span.end }) {
-      :reference(source) => {
-        reference.read(region.sequence, source, edit given, handle)
-        at += source.size()
+    invariant identical(reference.sequences, old reference.sequences)
+    invariant region.span.start <= at <= region.span.end
+    invariant every source: Source {
+      if (old reference).has(source) { reference.has(source) }
+    }
+
+    invariant every source: Source {
+      if (old reference).has(source) and source.name == region.sequence {
+        given == old given + edited(source.letters, changes.edits)[region.span.start..at]
+      }
+    }
+
+    rest = Span { start: at, end: region.span.end }
+    piece = changes.first_piece(rest)
+    prove every source: Source {
+      if reference.has(source) and source.name == region.sequence {
+        match piece {
+          :reference(span) => edited(source.letters, changes.edits)[at..at + span.size()]
+            == source.letters[span.start..span.end]
+          :edited(letters) =>
+            edited(source.letters, changes.edits)[at..at + letters.size] == letters
+        }
+      }
+    } by {
+      overlay.pieces_are_exact(changes, source.letters, rest)
+    }
+
+    match piece {
+      :reference(span) => {
+        reference.read(region.sequence, span, edit given, handle)
+        at += span.size()
       }
       :edited(letters) => {
-        handle(letters)
+        genome.give(letters, edit given, handle)
         at += letters.size
       }
     }
+
+    prove at > rest.start  // So the loop ends.
   }
 }
 

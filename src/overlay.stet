@@ -78,7 +78,7 @@ fn running_shifts(changes: [Edit]) -> List<Int> {
 }
 
 // What edits mean: the sequence that you'd get by making each of them, from the last to the first.
-spec fn edited(reference: [u8], changes: [Edit]) -> [u8] {
+pub spec fn edited(reference: [u8], changes: [Edit]) -> [u8] {
   last = changes.last() else return reference
   if last.span.end > reference.size { return reference }
   edited(reference[..last.span.start], changes[..changes.size - 1])
@@ -94,6 +94,10 @@ pub fn Overlay.first_piece(self, span: Span) -> Piece {
   require span.start < span.end <= @size
   claim never panics
   claim terminates
+  claim match result {
+    :reference(source) => source.end <= @reference_size and 0 < source.size() <= span.size()
+    :edited(letters) => 0 < letters.size <= span.size()
+  }
 
   i = @count_before_in_line(span.start)
   proof stays_inside(self, i)
@@ -192,6 +196,14 @@ fn Overlay.count_before_in_line(self, position: Size) -> Size {
   }
 
   low
+}
+
+// An overlay's size is that of the edited sequence, even if that's empty.
+pub proof fn size_is_exact(overlay: Overlay, reference: [u8]) {
+  require reference.size == overlay.reference_size
+  claim edited(reference, overlay.edits).size == overlay.size
+
+  layout(reference, overlay.edits, overlay.shifts, 0)
 }
 
 // A piece is exactly the next letters of the edited sequence, and there's at least one of them.
