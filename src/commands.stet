@@ -84,17 +84,11 @@ fn read_edits(take input: io.Reader, edit reference: Genome) -> Map<Text, List<E
 
   var confirmed = Map<Text, List<Edit>>()
   for (number, request) in numbered {
-    change = confirm(request, edit reference) catch Refused(e) { fail e.on_line(number) }
+    change = request.confirm(edit reference) catch Refused(e) { fail e.on_line(number) }
     confirmed.get_or_insert(request.region.sequence, []).push(change)
   }
 
   confirmed
-}
-
-fn confirm(request: Request, edit reference: Genome) -> Edit {
-  region = request.region
-  region.check_within(reference.size_of(region.sequence))
-  request.confirm(reference.letters(region.sequence, region.span))
 }
 
 pub fn list_edits(reference_path: Path, line_path: Path) {

@@ -237,6 +237,8 @@ pub fn Genome.read<E>(
     if (old self).has(source) { @has(source) }
   }
 
+  claim if succeeds { given.size == (old given).size + span.size() }
+
   // It gives exactly the span's letters. If it fails, what it gave is right but incomplete.
   claim every source: Source {
     if (old self).has(source) and source.name == name {
@@ -253,7 +255,7 @@ pub fn Genome.read<E>(
   var at = span.start
   while at < span.end {
     invariant identical(@sequences, old @sequences)
-    invariant span.start <= at <= span.end
+    invariant span.start <= at <= span.end and given.size == (old given).size + at - span.start
     invariant every source: Source {
       if (old self).has(source) { @has(source) }
     }
@@ -276,13 +278,16 @@ pub fn Genome.read<E>(
 // Returns a span's letters all at once.
 pub fn Genome.letters(edit self, name: Str, span: Span) -> List<u8> {
   require @has_span(name, span)
+  claim never panics
+  claim identical(@sequences, old @sequences)
+  claim if succeeds { result.size == span.size() }
   claim every source: Source {
     if (old self).has(source) { @has(source) }
   }
 
   claim every source: Source {
-    if succeeds and (old self).has(source) and source.name == name {
-      result == source.letters[span.start..span.end]
+    if (old self).has(source) and source.name == name {
+      fails io.Error or (succeeds and result == source.letters[span.start..span.end])
     }
   }
 

@@ -31,8 +31,18 @@ pub fn parse_region(text: Str) -> Region {
   fail Refused { reason: "{text} isn't a region such as chr1:5-8, counted from 1" }
 }
 
+// Whether the text is the sequence's name, a colon, and a number that's one more than the index.
+pub spec fn is_position(text: [u8], sequence: [u8], index: Int) -> Bool {
+  sequence.size < text.size
+    and text[..sequence.size] == sequence
+    and text[sequence.size] == ':'
+    and parsed_int(text[sequence.size + 1..]) == index + 1
+}
+
 // Reads NAME:POSITION, and returns the name and the index of that letter.
 pub fn parse_position(text: Str) -> (Text, Size) {
+  claim if succeeds { is_position(text, result.0, result.1) }
+
   (sequence, digits) = text.cut_last(':')
   index = parse_index(digits else "")
     else fail Refused { reason: "{text} isn't a position such as chr1:5, counted from 1" }

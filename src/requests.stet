@@ -7,16 +7,50 @@
 //
 // Each gives a position in the reference, the letters that it expects to start there, and any new
 // letters.
+import io
 import ./alphabet
 import ./edits { Edit }
 import ./failures { Refused }
+import ./genome { Genome, Source }
 import ./places { Region, Span }
 
 // The edit is private, so that the only way to get it is to `confirm` the expected letters.
 pub type Request { pub readonly region: Region, pub readonly expected: List<u8>, change: Edit }
+  claim 0 < @expected.size == @region.span.size()
+  claim is_anchored(@change.span, @region.span)
+
+// An edit replaces exactly the letters that it expects, or inserts right beside them.
+pub spec fn is_anchored(changed: Span, expected: Span) -> Bool {
+  changed == expected
+    or (changed.start == changed.end
+      and (changed.start == expected.start or changed.start == expected.end))
+}
+
+pub spec fn Request.asks_for(self, change: Edit) -> Bool { change == @change }
+
+// Whether a sequence has the request's expected letters at its place.
+pub spec fn Request.matches(self, letters: [u8]) -> Bool {
+  appears_at(letters, @expected, @region.span.start)
+}
+
+// Whether a request is what these words say: an action, a place, the old letters and any new ones.
+spec fn Request.is_written_as(self, words: [[u8]]) -> Bool {
+  Span { start, end } = @region.span
+  words.size == (if words.first() == "delete" { 3 } else { 4 })
+    and places.is_position(words[1], @region.sequence, start)
+    and @expected == words[2]
+    and @change.letters == (words.get(3) else [])
+    and @change.span.start == (if words[0] == "insert-after" { end } else { start })
+    and @change.span.end == (if words[0] == "insert-before" { start } else { end })
+}
 
 // Returns none for a blank line or a comment.
 pub fn parse(line: [u8]) -> Request? {
+  claim if succeeds and result is some(request) { request.is_written_as(line.word_list()) }
+  claim if succeeds and result is none {
+    line.word_list().size == 0 or line.word_list()[0].starts_with("#")
+  }
+
   text = line.utf8() else fail Refused { reason: "the line isn't UTF-8" }
   words = text.words().list()
   if words.is_empty() or words[0].starts_with("#") { return none }
@@ -56,8 +90,30 @@ fn check_substitution(expected: Str, letters: Str) {
   }
 }
 
+// Returns the edit, if the reference has the expected letters at the request's place.
+pub fn Request.confirm(self, edit reference: Genome) -> Edit {
+  claim never panics
+  claim never uses files except [files.read]
+  claim every source: Source {
+    if (old reference).has(source) { reference.has(source) }
+  }
+
+  // Unless the disk fails, an edit is refused exactly when its expected letters aren't there.
+  claim every source: Source {
+    if (old reference).has(source) and source.name == @region.sequence {
+      fails io.Error or if @matches(source.letters) { succeeds } else { fails Refused }
+    }
+  }
+
+  claim if succeeds { @asks_for(result) and is_anchored(result.span, @region.span) }
+  claim if succeeds { reference.sequences.has(@region.sequence) }
+
+  @region.check_within(reference.size_of(@region.sequence))
+  @compare(reference.letters(@region.sequence, @region.span))
+}
+
 // Returns the edit, given the letters that the reference has in the request's region.
-pub fn Request.confirm(self, found: [u8]) -> Edit {
+fn Request.compare(self, found: [u8]) -> Edit {
   require found.size == @expected.size
   claim succeeds == (found == @expected)
   claim if succeeds { result == @change }

@@ -8,13 +8,13 @@ test "each action's edit" {
 
   request = try parse(line)
   expect request.region == Region { sequence: "chr1", span: Span { start: 4, end: 7 } }
-  expect request.confirm("ACG") == Edit { span: Span { start, end }, letters: letters.bytes }
+  expect request.compare("ACG") == Edit { span: Span { start, end }, letters: letters.bytes }
 }
 
 test "the expected letters have to match, case included" {
   request = try parse("delete chr1:5 ACG")
-  expect request.confirm("ACT") fails Refused { reason: "chr1:7 is T in the reference, not G" }
-  expect request.confirm("aCG") fails Refused { reason: "chr1:5 is a in the reference, not A" }
+  expect request.compare("ACT") fails Refused { reason: "chr1:7 is T in the reference, not G" }
+  expect request.compare("aCG") fails Refused { reason: "chr1:5 is a in the reference, not A" }
 }
 
 test "blank lines and comments hold no edit" { expect parse(each("", " \t", "# note")) is none }
