@@ -66,7 +66,7 @@ pub fn add_edits(reference_path: Path, edits_path: Path?, line_path: Path) {
       lines.unedited(reference)
     }
 
-    line.with_edits(copy added).encode()
+    line.with_edits(added).encode()
   })
 }
 

@@ -20,10 +20,31 @@ SavedLine is Bytes { is_saved = true }
 
 pub type Line { fingerprint: List<u8>, pub readonly overlays: Map<Text, Overlay> }
 
+pub spec fn Line.edits_of(self, name: Text) -> [Edit] {
+  if @overlays.get(name) is some(changes) { changes.edits } else { [] }
+}
+
+// Whether the line has this reference's fingerprint, and an overlay for each of its sequences.
+pub spec fn Line.is_line_of(self, reference: Genome) -> Bool {
+  @fingerprint == reference.fingerprint and every name: Text {
+    @overlays.get(name)?.reference_size == reference.sequences.get(name)?.size
+  }
+}
+
 // The line that's the same as the reference.
 pub fn unedited(reference: Genome) -> Line {
+  claim result.is_line_of(reference)
+  claim every name: Text { result.edits_of(name).size == 0 }
+
   var overlays = Map<Text, Overlay>()
   for name, sequence in reference.sequences {
+    invariant every other: Text {
+      overlays.get(other)?.reference_size
+        == if _rest.has(other) { none } else { reference.sequences.get(other)?.size }
+    }
+
+    invariant every _, each in overlays { each.edits.size == 0 }
+
     overlays[name] = Overlay(sequence.size, []) catch _ { panic("there are no edits to conflict") }
   }
 
@@ -141,8 +162,39 @@ pub fn Line.read<E>(
 }
 
 // Returns this line with more edits, which are listed by the name of their sequence.
-pub fn Line.with_edits(take self, take added: Map<Text, List<Edit>>) -> Line {
-  for name, changes in take added {
+pub fn Line.with_edits(take self, added: Map<Text, List<Edit>>) -> Line {
+  // New edits are refused exactly when one doesn't fit, or overlaps another, whether new or old.
+  claim succeeds == every name, changes in added { (old self).has_room(name, changes) }
+
+  // Each sequence keeps its own edits and gets its own new ones, and nothing else changes.
+  claim if succeeds {
+    every name: Text {
+      is_permutation(result.edits_of(name), (old self).edits_of(name) + (added.get(name) else []))
+    }
+  }
+
+  claim if succeeds { result.fingerprint == old @fingerprint }
+  claim if succeeds {
+    every name: Text {
+      result.overlays.get(name)?.reference_size == (old @overlays).get(name)?.reference_size
+    }
+  }
+
+  for name, changes in added {
+    invariant @fingerprint == old @fingerprint
+    invariant every other: Text {
+      @overlays.get(other)?.reference_size == (old @overlays).get(other)?.reference_size
+    }
+
+    invariant every other: Text {
+      if added.has(other) and not _rest.has(other) {
+        (old self).has_room(other, added[other])
+          and is_permutation(@edits_of(other), (old self).edits_of(other) + added[other])
+      } else {
+        @edits_of(other) == (old self).edits_of(other)
+      }
+    }
+
     before = @overlay(name)
     @overlays[name] = Overlay(before.reference_size, before.edits + changes) catch conflict {
       fail Refused { reason: explain(conflict, name) }
@@ -152,6 +204,12 @@ pub fn Line.with_edits(take self, take added: Map<Text, List<Edit>>) -> Line {
   self
 }
 
+spec fn Line.has_room(self, name: Text, added: [Edit]) -> Bool {
+  @overlays.get(name) is some(before)
+    and overlay.fit_within(before.edits + added, before.reference_size)
+    and overlay.are_apart(before.edits + added)
+}
+
 fn explain(conflict: overlay.Conflict, name: Str) -> Text {
   match conflict {
     :overlap(a, b) => "the {a.describe(name)} overlaps the {b.describe(name)}"
@@ -159,9 +217,30 @@ fn explain(conflict: overlay.Conflict, name: Str) -> Text {
   }
 }
 
+// Whether a file has this line's fingerprint and edits, and no others.
+pub spec fn Line.is_saved_in(self, contents: [u8]) -> Bool {
+  any saved: SavedLine {
+    is_file_of(saved, contents)
+      and saved.fingerprint == @fingerprint
+      and every name: Text { (saved.edits.get(name) else []) == @edits_of(name) }
+  }
+}
+
+spec fn is_file_of(saved: SavedLine, contents: [u8]) -> Bool {
+  contents.size >= magic.size + checksum_size
+    and bytes.spells(contents[magic.size..contents.size - checksum_size], saved)
+}
+
 pub fn Line.encode(self) -> List<u8> {
+  claim @is_saved_in(result)
+
   var saved = SavedLine { fingerprint: @fingerprint, edits: Map() }
   for name, each in @overlays {
+    invariant saved.fingerprint == @fingerprint
+    invariant every other: Text {
+      (saved.edits.get(other) else []) == if _rest.has(other) { [] } else { @edits_of(other) }
+    }
+
     if not each.edits.is_empty() { saved.edits[name] = each.edits }
   }
 
@@ -170,6 +249,16 @@ pub fn Line.encode(self) -> List<u8> {
 }
 
 pub fn decode(contents: [u8], file_name: Str, reference: Genome) -> Line {
+  claim if succeeds { result.is_line_of(reference) }
+
+  // A line is only read with its own reference's fingerprint, and has the edits that were saved.
+  claim every line: Line {
+    if succeeds and line.is_saved_in(contents) {
+      line.fingerprint == reference.fingerprint
+        and every name: Text { is_permutation(result.edits_of(name), line.edits_of(name)) }
+    }
+  }
+
   rest = contents.strip_prefix(magic) else fail Damaged { reason: "{file_name} isn't a line" }
   damaged = Damaged { reason: "{file_name} is damaged or incomplete" }
   saved = decode_checked(rest) else fail damaged
@@ -177,7 +266,7 @@ pub fn decode(contents: [u8], file_name: Str, reference: Genome) -> Line {
     fail Refused { reason: "{file_name} is a line of a different reference" }
   }
 
-  unedited(reference).with_edits(take saved.edits) catch _ { fail damaged }
+  unedited(reference).with_edits(saved.edits) catch _ { fail damaged }
 }
 
 fn decode_checked(contents: [u8]) -> SavedLine? {

@@ -42,11 +42,11 @@ pub fn Overlay.new(reference_size: Size, take changes: List<Edit>) -> Overlay fa
   Overlay { reference_size, size: reference_size + shifts[changes.size], edits: changes, shifts }
 }
 
-spec fn fit_within(changes: [Edit], size: Int) -> Bool {
+pub spec fn fit_within(changes: [Edit], size: Int) -> Bool {
   every change in changes { change.span.end <= size }
 }
 
-spec fn are_apart(changes: [Edit]) -> Bool {
+pub spec fn are_apart(changes: [Edit]) -> Bool {
   every j in 0..changes.size {
     every i in 0..j { not changes[i].span.overlaps(changes[j].span) }
   }
