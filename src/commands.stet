@@ -4,7 +4,7 @@ import ./annotations { Annotation }
 import ./edits { Edit }
 import ./failures { Refused }
 import ./fasta
-import ./genome { Genome }
+import ./genome { Genome, Source }
 import ./lines { Line }
 import ./made_up
 import ./places { Region, Span }
@@ -57,38 +57,115 @@ pub fn extract(reference_path: Path, line_path: Path?, asked: [Text], is_raw: Bo
 
 // Adds edits to a line, which is made if it doesn't exist. It saves all of them or none.
 pub fn add_edits(reference_path: Path, edits_path: Path?, line_path: Path) {
-  var reference = genome.open(reference_path)
-  added = read_edits(io.reader_or_stdin(edits_path), edit reference)
-  io.update(line_path, contents => {
-    line = if contents is some(saved) {
-      lines.decode(saved, "{line_path}", reference)
-    } else {
-      lines.unedited(reference)
-    }
+  // The line is only changed once all the edits are confirmed, and it gets just those.
+  claim never uses files except [files.read, io.update]
+  claim before io.update(path, _, _, _) { path == line_path and confirm_all returned _ }
+  claim before confirm_all(asked, _) { last read_requests returned found and found == asked }
+  claim before updated_line(_, _, _, added) {
+    last confirm_all returned confirmed and identical(confirmed, added)
+  }
 
-    line.with_edits(added).encode()
-  })
+  var reference = genome.open(reference_path)
+  added = confirm_all(read_requests(io.reader_or_stdin(edits_path)), edit reference)
+  io.update(line_path, contents => updated_line(contents, "{line_path}", reference, added))
 }
 
-// Returns each sequence's edits, once their expected letters have been found in the reference.
-fn read_edits(take input: io.Reader, edit reference: Genome) -> Map<Text, List<Edit>> {
-  var numbered = List<(Int, Request)>(), line_number = 0
+data Numbered { line_number: Int, request: Request }
+
+fn read_requests(take input: io.Reader) -> List<Numbered> {
+  var asked = List<Numbered>(), line_number = 0
   input.each_line(text => {
     line_number += 1
     parsed = requests.parse(text) catch e { fail e.on_line(line_number) }
-    if parsed is some(request) { numbered.push((line_number, request)) }
+    if parsed is some(request) { asked.push(Numbered { line_number, request }) }
   })
 
   // In this order, edits that are close together share the reading of a block.
-  numbered.sort_by(((_, request)) => (request.region.sequence[..], request.region.span.start))
+  asked.sort_by(each => (each.request.region.sequence[..], each.request.region.span.start))
+  asked
+}
+
+// Returns each sequence's edits, once their expected letters have been found in the reference.
+fn confirm_all(asked: [Numbered], edit reference: Genome) -> Map<Text, List<Edit>> {
+  claim never uses files except [files.read]
+  claim if succeeds {
+    every name: Text { (result.get(name) else []) == edits_asked(asked, name) }
+  }
+
+  claim every source: Source {
+    if succeeds and (old reference).has(source) { are_all_expected(asked, source) }
+  }
 
   var confirmed = Map<Text, List<Edit>>()
-  for (number, request) in numbered {
-    change = request.confirm(edit reference) catch Refused(e) { fail e.on_line(number) }
-    confirmed.get_or_insert(request.region.sequence, []).push(change)
+  for i, each in asked {
+    invariant every name: Text {
+      (confirmed.get(name) else []) == edits_asked(asked[..i], name)
+    }
+
+    invariant every source: Source {
+      if (old reference).has(source) {
+        reference.has(source) and are_all_expected(asked[..i], source)
+      }
+    }
+
+    change = each.request.confirm(edit reference) catch Refused(e) {
+      fail e.on_line(each.line_number)
+    }
+
+    confirmed.get_or_insert(each.request.region.sequence, []).push(change)
   }
 
   confirmed
+}
+
+spec fn edits_asked(asked: [Numbered], name: Text) -> [Edit] {
+  asked.filter(each => each.request.region.sequence == name).map(each => each.request.edit_asked())
+}
+
+spec fn are_all_expected(asked: [Numbered], source: Source) -> Bool {
+  every each in asked {
+    if each.request.region.sequence == source.name { each.request.matches(source.letters) }
+  }
+}
+
+// Returns what a line's file should hold once the edits are added, given what it holds now.
+fn updated_line(
+  contents: [u8]?,
+  file_name: Str,
+  reference: Genome,
+  added: Map<Text, List<Edit>>,
+) -> List<u8> {
+  claim if succeeds and contents is none {
+    is_saved_with(result, reference, lines.unedited(reference), added)
+  }
+
+  claim every before: Line {
+    if succeeds and contents is some(saved) and before.is_saved_in(saved) {
+      is_saved_with(result, reference, before, added)
+    }
+  }
+
+  line = if contents is some(saved) {
+    lines.decode(saved, file_name, reference)
+  } else {
+    lines.unedited(reference)
+  }
+
+  line.with_edits(added).encode()
+}
+
+// Whether a file is a line of this reference that has the edits from before and the added ones.
+spec fn is_saved_with(
+  contents: [u8],
+  reference: Genome,
+  before: Line,
+  added: Map<Text, List<Edit>>,
+) -> Bool {
+  any after: Line {
+    after.is_saved_in(contents) and after.is_line_of(reference) and every name: Text {
+      is_permutation(after.edits_of(name), before.edits_of(name) + (added.get(name) else []))
+    }
+  }
 }
 
 pub fn list_edits(reference_path: Path, line_path: Path) {

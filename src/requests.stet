@@ -26,7 +26,7 @@ pub spec fn is_anchored(changed: Span, expected: Span) -> Bool {
       and (changed.start == expected.start or changed.start == expected.end))
 }
 
-pub spec fn Request.asks_for(self, change: Edit) -> Bool { change == @change }
+pub spec fn Request.edit_asked(self) -> Edit { @change }
 
 // Whether a sequence has the request's expected letters at its place.
 pub spec fn Request.matches(self, letters: [u8]) -> Bool {
@@ -105,7 +105,10 @@ pub fn Request.confirm(self, edit reference: Genome) -> Edit {
     }
   }
 
-  claim if succeeds { @asks_for(result) and is_anchored(result.span, @region.span) }
+  claim if succeeds {
+    result == @edit_asked() and is_anchored(result.span, @region.span)
+  }
+
   claim if succeeds { reference.sequences.has(@region.sequence) }
 
   @region.check_within(reference.size_of(@region.sequence))
