@@ -190,6 +190,16 @@ pub fn convert(reference_path: Path, line_path: Path, direction: Direction, posi
 }
 
 fn converted_row(line: Line, direction: Direction, position: Str) -> Text {
+  claim never panics
+  claim terminates
+
+  // Every position that's on its own side gets an answer, and any other is refused.
+  claim if places.parse_position(position) returns parsed {
+    succeeds
+      == (line.overlays.get(parsed.0) is some(overlay)
+        and parsed.1 < if direction is :to_line { overlay.reference_size } else { overlay.size })
+  }
+
   (sequence, index) = places.parse_position(position)
   letter = Region { sequence, span: Span { start: index, end: index + 1 } }
   overlay = line.overlay(sequence)
@@ -227,6 +237,18 @@ pub fn touched(reference_path: Path, line_path: Path, bed_path: Path?) {
 
 // A region that isn't in the reference is refused, since skipping it would pass for "not touched".
 fn add_if_touched(edit report: Text, line: Line, annotation: Annotation) {
+  spec span = annotation.region.span
+  spec name = annotation.region.sequence
+  claim succeeds
+    == (line.overlays.get(name) is some(overlay) and span.end <= overlay.reference_size)
+
+  // The report grows exactly when an edit of the region's own sequence overlaps it.
+  claim (old report).bytes.is_prefix_of(report.bytes)
+  claim if succeeds {
+    (report.size > (old report).size)
+      == any change in line.edits_of(name) { change.span.overlaps(span) }
+  }
+
   region = annotation.region
   overlay = line.overlay(region.sequence)
   region.check_within(overlay.reference_size)

@@ -13,6 +13,9 @@ pub data Edit { span: Span, letters: List<u8> }
   }
 
 pub fn Edit.kind(self) -> Kind {
+  claim (result is :deletion) == (@letters.size < @span.size())
+  claim (result is :insertion) == (@letters.size > @span.size())
+
   if @letters.is_empty() {
     :deletion
   } else if @span.size() == 0 {

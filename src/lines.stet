@@ -57,6 +57,17 @@ pub fn Line.overlay(self, name: Str) -> read Overlay {
 
 // Reads a region of this line. A sequence's name stands for all of it, even if it has a colon.
 pub fn Line.find_region(self, text: Str) -> Region {
+  claim never panics
+  claim if succeeds {
+    @overlays.get(result.sequence) is some(changes)
+      and result.span.end <= changes.size
+      and if result.sequence == text {
+        result.span.size() == changes.size
+      } else {
+        places.is_region(text, result)
+      }
+  }
+
   if @overlays.has(text) or not text.has(':') {
     return Region { sequence: text, span: Span { start: 0, end: @overlay(text).size } }
   }

@@ -18,8 +18,21 @@ pub fn Span.text(self) -> Text {
 
 pub data Region { sequence: Text, span: Span }
 
+// Whether the text is the position of the region's first letter, and then a dash and the number of
+// its last. One letter needs no dash.
+pub spec fn is_region(text: [u8], region: Region) -> Bool {
+  (region.span.size() == 1 and is_position(text, region.sequence, region.span.start))
+    or any dash in 0..text.size {
+      text[dash] == '-'
+        and is_position(text[..dash], region.sequence, region.span.start)
+        and parsed_int(text[dash + 1..]) == region.span.end
+    }
+}
+
 // Reads NAME:FIRST-LAST, or NAME:POSITION for one letter. The name may have colons of its own.
 pub fn parse_region(text: Str) -> Region {
+  claim if succeeds { is_region(text, result) }
+
   (sequence, range) = text.cut_last(':')
   (first, last) = (range else "").cut('-')
   if parse_index(first) is some(start)
@@ -65,5 +78,19 @@ pub fn Region.check_within(self, size: Size) {
 // Two spans overlap if they share a letter, if one is a gap inside the other, or if they're the
 // same gap. A gap at the edge of a span is outside it.
 pub fn Span.overlaps(self, other: Span) -> Bool {
+  claim result == any spot: Int { @has_spot(spot) and other.has_spot(spot) }
+
+  spec shared = max(@first_spot(), other.first_spot())
+  prove ((@start < other.end and other.start < @end) or self == other)
+    == (@has_spot(shared) and other.has_spot(shared))
   (@start < other.end and other.start < @end) or self == other
 }
+
+// Spots number the gaps and letters in turn: 0 is the gap before the first letter, 1 is that
+// letter, and so on. A span has its letters and the gaps between them, and an empty one has just
+// its gap.
+spec fn Span.has_spot(self, spot: Int) -> Bool {
+  if @start == @end { spot == 2 * @start } else { 2 * @start < spot < 2 * @end }
+}
+
+spec fn Span.first_spot(self) -> Int { 2 * @start + Int(@start < @end) }
