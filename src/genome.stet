@@ -125,6 +125,7 @@ fn read_directory(file: io.File) -> Directory? {
 
   directory = try bytes.try_decode<Directory>(saved)
   for sequence in directory.sequences {
+    if sequence.size > 4 * (end - size) { return none }  // A byte holds at most four letters.
     if sequence.blocks.size != sequence.size.ceil_div(directory.block_size) { return none }
     if sequence.blocks.any(entry => entry.offset + entry.byte_count > end - size) { return none }
   }

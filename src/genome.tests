@@ -100,3 +100,44 @@ test "no two genomes share a fingerprint" {
 
   expect Set.of(genomes.map(text => fingerprint_of(text, 8))).size == genomes.size
 }
+
+// Saves the sample with a changed directory, and with a checksum that's right for it.
+fn save_with_directory(change: fn(edit Directory)) {
+  whole = pack_sample(8)
+  var directory = read_directory(io.open("ref")) else panic("it was just packed")
+  blocks = whole[..whole.size - trailer_size - bytes.encode(directory).size]
+  change(edit directory)
+  saved = bytes.encode(directory)
+  io.save("ref", concat([
+    blocks,
+    saved,
+    u64(saved.size).le_bytes(),
+    crc.crc32(0, saved).le_bytes(),
+  ]))
+}
+
+test "a directory that can't be its file's is damage, even with a right checksum" {
+  save_with_directory((edit _directory) => {})
+  expect read_everything() == "GGG{letters}".bytes
+
+  save_with_directory((edit directory) => directory.sequences[1].blocks.truncate(2))
+  expect open("ref") fails Damaged { .. }
+
+  save_with_directory((edit directory) => directory.sequences[1].blocks[2].byte_count += 1)
+  expect open("ref") fails Damaged { .. }
+
+  // A line that inserted into a sequence this long would overflow its size.
+  save_with_directory((edit directory) => {
+    directory.block_size = 1 << 56
+    directory.sequences.truncate(1)
+    directory.sequences[0].size = 1 << 56
+  })
+
+  expect open("ref") fails Damaged { .. }
+}
+
+test "a sequence of nothing but bases isn't too long for its file" {
+  io.save("fasta", "ACGT".repeat(5000))
+  io.save_with("ref", write => pack(io.reader("fasta"), write))
+  expect open("ref").size_of("sequence") == 20_000
+}
