@@ -45,3 +45,52 @@ test "letters are wrapped at 60, with no blank line" {
   expect written
     == letters.bytes.chunks(60).map(line => concat([line, "\n"])).flat_map(line => line)
 }
+
+type Token = header | name | letter | space | line_feed | carriage_return | other
+
+table token_text(token: Token) -> Str {
+  :header          => "\n>"
+  :name            => "g"
+  :letter          => "N"
+  :space           => " "
+  :line_feed       => "\n"
+  :carriage_return => "\r"
+  :other           => ">"
+}
+
+// Reads the whole text a line at a time, as NOTES.md describes. Returns none if it's refused.
+fn parse_slowly(text: Str) -> Text? {
+  var sequences = List<(Text, Text)>()
+  for line in text.split('\n') {
+    if line.strip_prefix(">") is some(header) {
+      name = try header.words().first()
+      if sequences.any(((other, _)) => other == name) { return none }
+      sequences.push((name, ""))
+    } else if not line.is_blank() {
+      if line.has('>') { return none }
+      if sequences.is_empty() { sequences.push(("sequence", "")) }
+      sequences[sequences.size - 1].1.add(line.words().list().join(""))
+    }
+  }
+
+  if sequences.is_empty() or sequences.any(((_, letters)) => letters.is_empty()) { return none }
+  sequences.map(((name, letters)) => " {name}={letters}").join("")
+}
+
+fn expect_as_model(text: Str) {
+  expected = parse_slowly(text)
+  for chunk_size in [1, 2, 3, 100] {
+    found: Text? = some(parse(text, chunk_size)) catch _ { none }
+    expect found == expected
+  }
+}
+
+test "any text is read as the model reads it" (tokens: List<Token>) {
+  expect_as_model(tokens.map(token => token_text(token)).join(""))
+}
+
+// Random text is usually refused, so these start with a header and end with a letter.
+test "every short text is read as the model reads it" {
+  middle = [each(Token.all), each(Token.all), each(Token.all), each(Token.all)]
+  expect_as_model(">g{middle.map(token => token_text(token)).join("")}\nA")
+}

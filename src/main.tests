@@ -418,3 +418,51 @@ test "a region that isn't in the reference doesn't pass for untouched" with scen
       == stops(1, "line 1: chr2:5 is past the end: chr2 has 4 letters")
   })
 }
+
+// The first version of the program wrote these, from `sample` and `sample_edits`.
+const golden_reference: [u8] = embed "golden/sample.ref"
+const golden_line: [u8] = embed "golden/sample.line"
+
+test "files that are already saved still give the same letters" with scenarios {
+  with_sample(() => {
+    write_file("old", golden_reference)
+    write_file("line", golden_line)
+    for reference in ["old", "ref"] {
+      expect run_command("extract {reference} -l line --raw")
+        == prints("ATGTggacnnRYACGTACGTNN\nGGCC\n")
+    }
+  })
+}
+
+test "a damaged block stops extract and edit, and no wrong letter gets out" with scenarios {
+  with_line(() => {
+    var damaged = copy golden_reference
+    damaged[65] ^= 1  // This byte holds chr2's four letters.
+    write_file("ref", damaged)
+    before = read_file_bytes("line")
+    error = stops(3, "ref is damaged near chr2:1")
+    expect run_command("extract ref -l line --raw")
+      == CommandResult { ..error, stdout: "ATGTggacnnRYACGTACGTNN\n" }
+    expect run_command("edit ref - -l line", input: "delete chr1:1 A\ndelete chr2:1 G") == error
+    expect read_file_bytes("line") == before
+  })
+}
+
+test "a line that can't be read isn't taken for one with no edits" with scenarios {
+  with_sample(() => {
+    expect run_command("extract ref -l missing") == stops(3, "missing: no such file or folder")
+    write_file("empty", "")
+    expect run_command("edit ref - -l empty", input: "delete chr1:1 A")
+      == stops(3, "empty isn't a line")
+    expect run_command("to-line ref chr1:1").exit_code == 2
+  })
+}
+
+test "text that isn't UTF-8 is refused" with scenarios {
+  with_line(() => {
+    write_file("bad", concat([">", [0xff], " 0 1\nA"]))
+    expect run_command("pack bad -o new") == stops(1, "line 1: the name isn't UTF-8")
+    expect run_command("edit ref bad -l line") == stops(1, "line 1: the line isn't UTF-8")
+    expect run_command("touched ref bad -l line") == stops(1, "line 1: the line isn't UTF-8")
+  })
+}
