@@ -39,20 +39,35 @@ pub fn extract(reference_path: Path, line_path: Path?, asked: [Text], is_raw: Bo
 
   // Check every region first, so that a mistake in one prints nothing.
   regions = titles.map(title => line.find_region(title))
-  io.with_stdout(write => {
-    for i, region in regions {
-      var given = genome.nothing_given()
-      if is_raw {
-        line.read(edit reference, region, edit given, write)
-        write("\n")
-      } else {
-        write(">{titles[i]}\n")
-        var wrapper = fasta.Wrapper.new()
-        line.read(edit reference, region, edit given, letters => wrapper.add(letters, write))
-        wrapper.finish(write)
-      }
+  io.with_stdout(write => print_regions(line, edit reference, regions, titles, is_raw, write))
+}
+
+fn print_regions(
+  line: Line,
+  edit reference: Genome,
+  regions: [Region],
+  titles: [Text],
+  is_raw: Bool,
+  write: fn([u8]) fails io.Error,
+) {
+  proved require titles.size == regions.size
+  proved require every region in regions { line.has_region(reference, region) }
+  claim never panics
+
+  for i, region in regions {
+    invariant every each in regions { line.has_region(reference, each) }
+
+    var given = genome.nothing_given()
+    if is_raw {
+      line.read(edit reference, region, edit given, write)
+      write("\n")
+    } else {
+      write(">{titles[i]}\n")
+      var wrapper = fasta.Wrapper.new()
+      line.read(edit reference, region, edit given, letters => wrapper.add(letters, write))
+      wrapper.finish(write)
     }
-  })
+  }
 }
 
 // Adds edits to a line, which is made if it doesn't exist. It saves all of them or none.
@@ -259,6 +274,8 @@ fn add_if_touched(edit report: Text, line: Line, annotation: Annotation) {
 
 // With no path, this is the reference itself.
 fn load_line(line_path: Path?, reference: Genome) -> Line {
+  claim if succeeds { result.is_line_of(reference) }
+
   path = line_path else return lines.unedited(reference)
   lines.decode(io.read(path), "{path}", reference)
 }

@@ -79,7 +79,7 @@ pub fn Line.find_region(self, text: Str) -> Region {
 
 // Whether the region is in this line, and its sequence's overlay is the right size for the
 // reference.
-fn Line.has_region(self, reference: Genome, region: Region) -> Bool {
+pub fn Line.has_region(self, reference: Genome, region: Region) -> Bool {
   @overlays.get(region.sequence) is some(changes)
     and region.span.end <= changes.size
     and reference.sequences.get(region.sequence)?.size == changes.reference_size
@@ -94,6 +94,7 @@ pub fn Line.read<E>(
   handle: fn([u8]) fails E,
 ) {
   require @has_region(reference, region)
+  proved require @has_region(reference, region)
   claim never panics
   claim never uses files except [files.read]
   claim identical(reference.sequences, old reference.sequences)
