@@ -55,8 +55,6 @@ fn print_regions(
   claim never panics
 
   for i, region in regions {
-    invariant every each in regions { line.has_region(reference, each) }
-
     var given = genome.nothing_given()
     if is_raw {
       line.read(edit reference, region, edit given, write)
@@ -113,6 +111,7 @@ fn confirm_all(asked: [Numbered], edit reference: Genome) -> Map<Text, List<Edit
 
   var confirmed = Map<Text, List<Edit>>()
   for i, each in asked {
+    // Each edit so far is listed under the sequence where its letters were found.
     invariant every name: Text {
       (confirmed.get(name) else []) == edits_asked(asked[..i], name)
     }

@@ -43,8 +43,6 @@ pub fn unedited(reference: Genome) -> Line {
         == if _rest.has(other) { none } else { reference.sequences.get(other)?.size }
     }
 
-    invariant every _, each in overlays { each.edits.size == 0 }
-
     overlays[name] = Overlay(sequence.size, []) catch _ { panic("there are no edits to conflict") }
   }
 

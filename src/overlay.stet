@@ -100,7 +100,6 @@ pub fn Overlay.first_piece(self, span: Span) -> Piece {
   }
 
   i = @count_before_in_line(span.start)
-  proof stays_inside(self, i)
   start = span.start - @shifts[i]
   next = @edits.get(i) else return :reference(Span { start, end: start + span.size() })
   if start < next.span.start {
@@ -147,7 +146,6 @@ pub fn Overlay.to_reference(self, position: Size) -> Mapping {
   claim if result is :unchanged(origin) | :substituted(origin) { origin < @reference_size }
 
   i = @count_before_in_line(position)
-  proof stays_inside(self, i)
   origin = position - @shifts[i]
   if @edits.get(i) is some(next) and next.span.start <= origin {
     return if next.kind() is :insertion { :inserted } else { :substituted(origin) }

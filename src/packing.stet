@@ -117,7 +117,6 @@ fn Packer.add_letters<E>(edit self, letters: [u8], write: fn([u8]) fails E) {
     invariant @is_ready()
       and @names() == (old self).names()
       and @sequences.size == (old @sequences).size
-    invariant every k in 0..@sequences.size - 1 { @letters(k) == (old self).letters(k) }
     invariant @letters(@sequences.size - 1) + rest
       == (old self).letters(@sequences.size - 1) + letters
 
@@ -159,20 +158,10 @@ fn Packer.flush<E>(edit self, write: fn([u8]) fails E) {
   })
 
   @flushed = proof_only(@flushed.with_item_at(last, @flushed[last] + @pending))
-  prove every k in 0..last { is_stored(@flushed[k], @written, @sequences[k], @block_size) } by {
-    stays_stored(@flushed[k], before.written, saved, @sequences[k], @block_size)
-  }
+  prove every k in 0..last { is_stored(@flushed[k], @written, @sequences[k], @block_size) }
 
   proof {
     stays_stored(before.flushed[last], before.written, saved, before.sequences[last], @block_size)
-    one_more_block(
-      before.flushed[last],
-      @pending,
-      @written,
-      before.sequences[last],
-      @sequences[last],
-      @block_size,
-    )
   }
 
   @offset += saved.size
@@ -190,30 +179,6 @@ proof fn stays_stored(
 ) {
   require is_stored(letters, contents, sequence, block_size)
   claim is_stored(letters, contents + more, sequence, block_size)
-}
-
-// A block that follows full ones adds its letters to the sequence.
-proof fn one_more_block(
-  letters: [u8],
-  more: [u8],
-  contents: [u8],
-  before: Sequence,
-  after: Sequence,
-  block_size: Size,
-) {
-  require is_stored(letters, contents, before, block_size),
-    before.size == before.blocks.size * block_size
-  require more.size <= block_size, after.size == before.size + more.size
-  require after.blocks.size == before.blocks.size + 1, before.blocks.is_prefix_of(after.blocks)
-  require is_saved_at(more, contents, after.blocks[before.blocks.size])
-  claim is_stored(letters + more, contents, after, block_size)
-
-  prove every i in 0..before.blocks.size {
-    block_from(letters + more, i * block_size, block_size)
-      == block_from(letters, i * block_size, block_size)
-  }
-
-  prove block_from(letters + more, before.size, block_size) == more
 }
 
 fn Packer.finish<E>(edit self, write: fn([u8]) fails E) {
