@@ -165,7 +165,7 @@ fn updated_line(
     lines.unedited(reference)
   }
 
-  line.with_edits(added).encode()
+  line.with_edits(copy added).encode()
 }
 
 // Whether a file is a line of this reference that has the edits from before and the added ones.

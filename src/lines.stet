@@ -172,14 +172,17 @@ pub fn Line.read<E>(
 }
 
 // Returns this line with more edits, which are listed by the name of their sequence.
-pub fn Line.with_edits(take self, added: Map<Text, List<Edit>>) -> Line {
+pub fn Line.with_edits(take self, take added: Map<Text, List<Edit>>) -> Line {
   // New edits are refused exactly when one doesn't fit, or overlaps another, whether new or old.
-  claim succeeds == every name, changes in added { (old self).has_room(name, changes) }
+  claim succeeds == every name, changes in old added { (old self).has_room(name, changes) }
 
   // Each sequence keeps its own edits and gets its own new ones, and nothing else changes.
   claim if succeeds {
     every name: Text {
-      is_permutation(result.edits_of(name), (old self).edits_of(name) + (added.get(name) else []))
+      is_permutation(
+        result.edits_of(name),
+        (old self).edits_of(name) + ((old added).get(name) else []),
+      )
     }
   }
 
@@ -190,16 +193,18 @@ pub fn Line.with_edits(take self, added: Map<Text, List<Edit>>) -> Line {
     }
   }
 
-  for name, changes in added {
+  spec var done_count = 0
+  for name, changes in take added {
+    invariant 0 <= done_count <= (old added).size
     invariant @fingerprint == old @fingerprint
     invariant every other: Text {
       @overlays.get(other)?.reference_size == (old @overlays).get(other)?.reference_size
     }
 
     invariant every other: Text {
-      if added.has(other) and not _rest.has(other) {
-        (old self).has_room(other, added[other])
-          and is_permutation(@edits_of(other), (old self).edits_of(other) + added[other])
+      if (old added).has(other) and (old added).keys()[..done_count].has(other) {
+        (old self).has_room(other, (old added)[other])
+          and is_permutation(@edits_of(other), (old self).edits_of(other) + (old added)[other])
       } else {
         @edits_of(other) == (old self).edits_of(other)
       }
@@ -209,6 +214,8 @@ pub fn Line.with_edits(take self, added: Map<Text, List<Edit>>) -> Line {
     @overlays[name] = Overlay(before.reference_size, before.edits + changes) catch conflict {
       fail Refused { reason: explain(conflict, name) }
     }
+
+    spec done_count += 1
   }
 
   self
@@ -276,7 +283,7 @@ pub fn decode(contents: [u8], file_name: Str, reference: Genome) -> Line {
     fail Refused { reason: "{file_name} is a line of a different reference" }
   }
 
-  unedited(reference).with_edits(saved.edits) catch _ { fail damaged }
+  unedited(reference).with_edits(take saved.edits) catch _ { fail damaged }
 }
 
 fn decode_checked(contents: [u8]) -> SavedLine? {
