@@ -83,6 +83,19 @@ fn Packer.add<E>(edit self, item: fasta.Item, write: fn([u8]) fails E) {
   proved require @is_ready()
   claim if succeeds { @is_ready() }
 
+  // A name begins a sequence, letters go at the end of the last one, and nothing else changes.
+  claim if succeeds {
+    @names() == (old self).names() + if item is :name(name) { [name] } else { [] }
+  }
+
+  claim if succeeds {
+    every k in 0..@sequences.size {
+      @letters(k)
+        == (old self).letters(k)
+          + if item is :letters(added) and k == @sequences.size - 1 { added } else { [] }
+    }
+  }
+
   match item {
     :name(name) => @begin_sequence(name, write)
     :letters(letters) => @add_letters(letters, write)
