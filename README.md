@@ -69,27 +69,66 @@ letters, a short stretch of a line took 10 ms and 13 MB of memory.
 
 ## What's proved
 
-These hold for every input on which the code returns an answer.
+A proof covers every input on which the code returns, and the parts below say where it's also
+proved to return. Those that read a reference suppose that its file doesn't change meanwhile.
 
-- Unpacking a block gives exactly the letters that were packed, with their case and unknown letters.
-- Each piece that a stretch of a line is assembled from, whether it's from the reference or from an
-  edit, is exactly the next letters of the edited sequence.
-- An edit passes the check of its expected letters exactly when they equal the ones that were read
-  from the reference.
-- A sequence's edits are accepted exactly when all are inside it and no two overlap. None is lost.
+**Extracting**
+- A file that the packer writes holds each sequence's letters, with their case and unknown letters,
+  where opening the file finds them. This starts from the names and letters that the FASTA reader
+  hands over. That packing and opening succeed on good input is only tested.
+- Reading a stretch of such a reference, or of a line on it, gives exactly those letters of the
+  edited sequence, however many blocks and edits it crosses. It never panics, never calls a whole
+  block damaged, and gets further at each step. If the disk or the output fails, what it has given
+  is right but incomplete.
+- A region that's accepted is the one that was typed, counted from 1, and is inside the line.
+- The proof stops where letters are handed to the output. It sees those that go through
+  `genome.give`, so a read has to use that. Headers and line breaks are only tested.
+
+**Editing**
+- An edit that's read from a line of text has that line's sequence, place and letters. It replaces
+  exactly the letters that it expects, or inserts on the side of them that it names.
+- Unless the disk fails, it's refused exactly when the reference doesn't have its expected letters at
+  that place. The line's file isn't touched until every edit has passed that check.
+- New edits are then refused exactly when one is outside its sequence or overlaps another, new or
+  old. To overlap is to share a letter or a gap.
+- The bytes that `edit` makes for the line's file have the old edits and the confirmed ones, each
+  under its own sequence, and no others. If such a file loads, it gives those edits, and the
+  reference has the fingerprint that was saved. That it does load is only tested.
+
+**Converting positions**
+- Every position that's inside its sequence gets an answer, with no panic and no endless loop, and
+  any other is refused. That a well-formed position is read as one is only tested.
 - A position is reported as deleted exactly when a deletion covers it. Any other converts to the
   place that holds its letter, or the one substituted for it, and converts back to itself. A position
   of the line is reported as inserted exactly when no position of the reference leads to it.
-- The edits that are found for a region are exactly those that overlap it.
+- The proof stops at that answer. Asking in the right direction and printing it are only tested.
+
+**Touched regions**
+- The edits that are found for a region are exactly those that overlap it, and finding them always
+  returns. The report gains a row exactly when there's one in the region's own sequence, even for a
+  region of size 0. A region that isn't in the reference is refused.
+- Reading BED and the words of a row are only tested.
 
 ## What's only tested
 
-- Reading FASTA, edits, BED and positions, and printing the results.
-- Finding the right blocks in the file, joining the pieces, and saving and loading lines.
-- The definition of "overlap" that the proofs use. It's compared with an independent model on
-  generated edits, as are extraction, conversion and touched regions.
-- That a crash or a failing disk leaves the old file or the new one, and that two `edit` commands at
-  once lose nothing.
+- How each command joins the proved parts. All of extraction, conversion and the report of touched
+  regions are compared with an independent model, on generated edits of two sequences. test/large.py
+  does much the same on 30 million letters.
+- Reading FASTA, which is compared with a model too, and splitting the other text files into lines.
+- That the fingerprint is a SHA-256 hash of every name and letter, and that every command refuses a
+  line of another reference.
+- That a change to any byte of either file is noticed, and that files from the first version still
+  read the same.
+- That a refusal for an overlap saves nothing, that a crash or a failing disk leaves the old file or
+  the new one, and that two `edit` commands at once lose nothing.
+- That `pack` keeps a file that appears at its output while it's packing. Its last look and its save
+  are two steps, so of two runs that finish at the same instant, the later one's file is kept.
 
-Checksums and the fingerprint are checked at run time, for each part of a file that's read.
 slow/huge.sh tries a genome larger than wheat's, and takes about two minutes.
+
+## What's checked at run time
+
+- The checksum of each part of a file that's read, and a line's fingerprint. The proofs about
+  reading say nothing of a block that's damaged, so these are all that stop it.
+- That a loaded line's edits fit the reference and don't overlap.
+- That no sequence or file grows past 2^56 letters or bytes, which would be a panic.
