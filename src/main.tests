@@ -466,3 +466,25 @@ test "text that isn't UTF-8 is refused" with scenarios {
     expect run_command("touched ref bad -l line") == stops(1, "line 1: the line isn't UTF-8")
   })
 }
+
+test "edits whose lines end in CR aren't lost in a comment" with scenarios {
+  with_sample(() => {
+    edits = "# dwarf\rdelete chr2:1 G\rsubstitute chr2:4 C T\r"
+    expect run_command("edit ref - -l line", input: edits) == CommandResult {}
+    expect run_command("extract ref chr2 -l line --raw") == prints("GCT\n")
+  })
+}
+
+test "regions whose lines end in CR aren't lost in the first one's columns" with scenarios {
+  with_line(() => {
+    expect run_command("touched ref - -l line", input: "chr2\t0\t4\tcolor\rchr1\t5\t12\theight\r")
+      == prints("height\tchr1:6-12\tdeletion of chr1:7-10\n")
+  })
+}
+
+test "letters whose lines end in CR aren't lost in a header" with scenarios {
+  with_sample(() => {
+    expect run_command("pack - -o joined", input: ">a\rACGT\r" + ">b\nGG\n") == CommandResult {}
+    expect run_command("extract joined") == prints(">a\nACGT\n>b\nGG\n")
+  })
+}
