@@ -61,7 +61,7 @@ table token_text(token: Token) -> Str {
 // Reads the whole text a line at a time, as NOTES.md describes. Returns none if it's refused.
 fn parse_slowly(text: Str) -> Text? {
   var sequences = List<(Text, Text)>()
-  for line in text.split('\n') {
+  for line in text.replace("\r", "\n").split('\n') {
     if line.strip_prefix(">") is some(header) {
       name = try header.words().first()
       if sequences.any(((other, _)) => other == name) { return none }

@@ -488,3 +488,38 @@ test "letters whose lines end in CR aren't lost in a header" with scenarios {
     expect run_command("extract joined") == prints(">a\nACGT\n>b\nGG\n")
   })
 }
+
+table Ending | text: Str {
+  lf         | "\n"
+  cr_lf      | "\r\n"
+  cr         | "\r"
+}
+
+// Gives the text's lines these endings, in turn.
+fn with_endings(text: Str, endings: [Ending; 3]) -> Text {
+  var ended = ""
+  for i, line in text.lines() { ended.add("{line}{endings[i % 3].text}") }
+  ended
+}
+
+test "how lines end changes no file, report or line number" (endings: [Ending; 3]) with scenarios {
+  fasta = with_endings(sample, endings)
+  edits = with_endings(sample_edits, endings)
+  bed = "track name=genes\n# a note\nchr2\t0\t4\tcolor\n \nchr1 5 12 height\nchr1 0 2"
+  with_line(() => {
+    expect run_command("pack - -o same_ref", input: fasta) == CommandResult {}
+    expect read_file_bytes("same_ref") == read_file_bytes("ref")
+    expect run_command("pack - -o bad", input: "{fasta}X")
+      == stops(1, "line 5: 'X' isn't a DNA letter")
+
+    expect run_command("edit ref - -l same_line", input: edits) == CommandResult {}
+    expect read_file_bytes("same_line") == read_file_bytes("line")
+    expect run_command("edit ref - -l bad", input: "{edits}delete chr3:1 A")
+      == stops(1, "line 6: there's no sequence named chr3")
+
+    expect run_command("touched ref - -l line", input: with_endings(bed, endings))
+      == prints("height\tchr1:6-12\tdeletion of chr1:7-10\n.\tchr1:1-2\tsubstitution of chr1:2\n")
+    expect run_command("touched ref - -l line", input: "{with_endings(bed, endings)}chr3 0 1")
+      == stops(1, "line 7: there's no sequence named chr3")
+  })
+}
