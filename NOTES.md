@@ -14,6 +14,7 @@
 7. A damaged file, or a line with the wrong reference, gives an error and never wrong letters.
 
 ## Other rules
+- In FASTA, edits and BED, a line ends at LF, CR LF or a lone CR, and one file may mix them.
 - A sequence's name is the first word of its header, and the rest isn't kept. Letters with no header are named `sequence`.
 - Blanks between letters are skipped. A repeated name, a sequence with no letters and a letter that isn't an IUPAC DNA code (such as U, X or -) are refused.
 - `pack` refuses an output that exists, both when it starts and just before it saves.

@@ -86,11 +86,9 @@ pub fn add_edits(reference_path: Path, edits_path: Path?, line_path: Path) {
 data Numbered { line_number: Int, request: Request }
 
 fn read_requests(take input: io.Reader) -> List<Numbered> {
-  var asked = List<Numbered>(), line_number = 0
-  input.each_line(text => {
-    line_number += 1
-    parsed = requests.parse(text) catch e { fail e.on_line(line_number) }
-    if parsed is some(request) { asked.push(Numbered { line_number, request }) }
+  var asked = List<Numbered>()
+  each_text_line(input, (line_number, text) => {
+    if requests.parse(text) is some(request) { asked.push(Numbered { line_number, request }) }
   })
 
   // In this order, edits that are close together share the reading of a block.
@@ -238,13 +236,10 @@ fn converted_row(line: Line, direction: Direction, position: Str) -> Text {
 
 pub fn touched(reference_path: Path, line_path: Path, bed_path: Path?) {
   line = load_line(line_path, genome.open(reference_path))
-  var report = "", line_number = 0
-  io.reader_or_stdin(bed_path).each_line(text => {
-    line_number += 1
+  var report = ""
+  each_text_line(io.reader_or_stdin(bed_path), (_, text) => {
     if annotations.parse(text) is some(annotation) { add_if_touched(edit report, line, annotation) }
-  }) catch Refused(e) {
-    fail e.on_line(line_number)
-  }
+  })
 
   io.with_stdout(write => write(report))
 }
@@ -269,6 +264,18 @@ fn add_if_touched(edit report: Text, line: Line, annotation: Annotation) {
   changes = overlay.touching(region.span).map(change => change.describe(region.sequence))
   if changes.is_empty() { return }
   report.add("{annotation.name}\t{region.sequence}:{region.span.text()}\t{changes.join(", ")}\n")
+}
+
+// Passes each line to `handle` with its number, and adds that number to a refusal. A line ends at
+// LF, CR LF or a lone CR, which some spreadsheets write.
+fn each_text_line(take input: io.Reader, handle: fn(Int, [u8]) fails Refused) {
+  var line_number = 0
+  input.each_line(up_to_lf => {
+    for text in up_to_lf.split('\r') {
+      line_number += 1
+      handle(line_number, text) catch e { fail e.on_line(line_number) }
+    }
+  })
 }
 
 // With no path, this is the reference itself.

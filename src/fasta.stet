@@ -11,6 +11,7 @@ pub type Item = name(Str) | letters([u8])
 pub type Parser {
   line_number: Int = 1,
   is_at_line_start: Bool = true,
+  follows_cr: Bool = false,  // Whether the line before this one ended at a CR.
   header: List<u8>? = none,  // The part of a header line that's been read, after its '>'.
   names: Set<Text> = Set(),
   empty_sequence: Text? = none,  // The latest name, until it has a letter.
@@ -21,15 +22,27 @@ pub fn Parser.new() -> Parser { Parser {} }
 pub fn Parser.feed<E>(edit self, chunk: [u8], handle: fn(Item) fails E) {
   var at = 0
   while at < chunk.size {
+    // The LF of a CR LF doesn't end another line.
+    if @is_at_line_start and @follows_cr and chunk[at] == '\n' {
+      @follows_cr = false
+      at += 1
+      continue
+    }
+
     if @is_at_line_start and chunk[at] == '>' {
       @header = []
       at += 1
     }
 
     @is_at_line_start = false
-    (text, rest) = chunk[at..].cut('\n')
+    rest = chunk[at..]
+    text = rest[..rest.find_in_or_end(line_ends)]
     if edit @header is some(header) { header.extend(text) } else { @read_letters(text, handle) }
-    if rest is not none { @end_line(handle) }
+    if rest.get(text.size) is some(ending) {
+      @end_line(handle)
+      @follows_cr = ending == '\r'
+    }
+
     at += text.size + 1
   }
 }
@@ -52,7 +65,8 @@ fn Parser.read_letters<E>(edit self, text: [u8], handle: fn(Item) fails E) {
   }
 }
 
-const blanks = ascii_set(" \t\r")
+const blanks = ascii_set(" \t")
+const line_ends = ascii_set("\n\r")
 
 fn Parser.end_line<E>(edit self, handle: fn(Item) fails E) {
   if @header.take() is some(header) {

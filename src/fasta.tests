@@ -24,6 +24,7 @@ test "mistakes are refused" {
   (text, reason) = each(
     ("", "there are no letters to pack"),
     (">a\nAC\nA>T\n", "line 3: '>' isn't a DNA letter"),
+    (">a\r\nA\rC\n\r\r\n\nU", "line 7: 'U' isn't a DNA letter"),
     (">\nAC\n", "line 1: the header has no name"),
     (">a\u{1b}\nAC\n", "line 1: the name has a control character"),
     (">a\nAC\n>a\nAC\n", "line 3: there's already a sequence named a"),
