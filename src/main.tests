@@ -66,6 +66,17 @@ test "pack keeps a reference that another run made while it was packing" with sc
   })
 }
 
+test "of two packs to one name at once, one is refused and the other's file stays" with scenarios {
+  with_sample(
+    () => check_concurrent(
+      "pack - -o new",
+      "pack fasta -o new",
+      busy: ["busy"],
+      first_input: ">other\nAC\n",
+    )
+  )
+}
+
 test "pack refuses a name that's taken without waiting for its input" with scenarios {
   with_sample(() => {
     waiting = start_command("pack - -o ref")
