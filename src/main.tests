@@ -3,6 +3,7 @@ import server/scenarios {
   CommandResult, check_all_or_nothing, check_concurrent, read_file, read_file_bytes, run_command,
   start_command, write_file,
 }
+import sim
 import ./model { Model, Sequence }
 
 //                     1234567890123456789012
@@ -75,6 +76,31 @@ test "of two packs to one name at once, one is refused and the other's file stay
       first_input: ">other\nAC\n",
     )
   )
+}
+
+test "pack keeps another program's file, whenever that appears at its output" with scenarios {
+  with_sample(() => {
+    operation = each(1..=20)
+    (outcome, was_first) = sim.pause_at_file_operation(
+      operation,
+      1m,
+      () => run_command("pack fasta -o new"),
+      _ => {
+        is_free = read_file_bytes("new") is none
+        if is_free { write_file("new", "mine") }
+        is_free
+      },
+    )
+
+    if operation == 20 { expect was_first is none }  // So no operation was left out.
+    if was_first == true {
+      expect outcome == stops(3, "new: it already exists")
+      expect read_file("new") == "mine"
+    } else {
+      expect outcome == CommandResult {}
+      expect read_file_bytes("new") == read_file_bytes("ref")
+    }
+  })
 }
 
 test "pack refuses a name that's taken without waiting for its input" with scenarios {
