@@ -17,7 +17,8 @@
 - In FASTA, edits and BED, a line ends at LF, CR LF or a lone CR, and one file may mix them.
 - A sequence's name is the first word of its header, and the rest isn't kept. Letters with no header are named `sequence`.
 - Blanks between letters are skipped. A repeated name, a sequence with no letters and a letter that isn't an IUPAC DNA code (such as U, X or -) are refused.
-- `pack` refuses an output that exists, both when it starts and just before it saves.
+- `pack` refuses an output that exists or appears meanwhile, and one that another `pack` is making.
+- A `pack` that's interrupted leaves a hidden, unfinished file beside its output. The next `pack` to that name removes it.
 - A line works with any reference that has the same names and letters in the same order, so a reference can be packed again.
 - Two edits overlap if they change the same letter, if an insertion is strictly inside the other, or if both insert into the same gap. An insertion's expected letters only confirm its place, and another edit may change them.
 - Giving a line an edit that it already has is an overlap. To take an edit back, make the line again.

@@ -121,8 +121,8 @@ proved to return. Those that read a reference suppose that its file doesn't chan
   read the same.
 - That a refusal for an overlap saves nothing, that a crash or a failing disk leaves the old file or
   the new one, and that two `edit` commands at once lose nothing.
-- That `pack` keeps a file that appears at its output while it's packing. Its last look and its save
-  are two steps, so of two runs that finish at the same instant, the later one's file is kept.
+- That `pack` keeps a file that appears at its output at any step, and that of two runs with the
+  same output, only one succeeds.
 
 slow/huge.sh tries a genome larger than wheat's, and takes about two minutes.
 

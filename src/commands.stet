@@ -7,6 +7,7 @@ import ./fasta
 import ./genome { Genome, Source }
 import ./lines { Line }
 import ./made_up
+import ./new_file
 import ./places { Region, Span }
 import ./requests { Request }
 
@@ -14,17 +15,12 @@ pub fn make_up(seed: Int, count: Size, size: Size) {
   io.with_stdout(write => made_up.write_fasta(seed, count, size, write))
 }
 
+// It replaces nothing, since replacing a reference would leave all of its lines unreadable.
 pub fn pack(fasta_path: Path?, out: Path) {
-  check_unused(out)
-  io.save_with(out, write => {
-    genome.pack(io.reader_or_stdin(fasta_path), write)
-    check_unused(out)  // Packing can take minutes, in which another run may have used the name.
-  })
-}
+  claim never uses files except [files.read, new_file.save_with]
 
-// Replacing a reference would leave all of its lines unreadable.
-fn check_unused(path: Path) {
-  if io.exists(path) { fail io.error(path, :exists) }
+  if io.exists(out) { fail io.error(out, :exists) }  // Say so now, since packing can take minutes.
+  new_file.save_with(out, write => genome.pack(io.reader_or_stdin(fasta_path), write))
 }
 
 pub fn info(reference_path: Path, line_path: Path?) {

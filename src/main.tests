@@ -53,17 +53,25 @@ test "pack replaces nothing, and leaves nothing if it's refused" with scenarios 
   })
 }
 
-test "pack keeps a reference that another run made while it was packing" with scenarios {
+test "pack doesn't take a folder's name for a file's" with scenarios {
+  with_sample(() => {
+    expect run_command("pack fasta -o new/")
+      == stops(3, "new/: the path or the operation is invalid")
+    expect read_file_bytes("new") is none
+  })
+}
+
+test "pack refuses a name that another run is packing to" with scenarios {
   with_sample(() => {
     slow = start_command("pack - -o new")
     slow.type_text(">slow\nAC")
     expect slow.wait_for_exit(1s) is none
-    expect run_command("pack fasta -o new") == CommandResult {}
+    expect run_command("pack fasta -o new") == stops(3, "new: it's busy")
 
     slow.close_input()
-    expect slow.wait_for_exit(1s) == 3
-    expect slow.stderr() == "cropgen: new: it already exists\n"
-    expect read_file_bytes("new") == read_file_bytes("ref")
+    expect slow.wait_for_exit(1s) == 0
+    expect slow.stderr() == ""
+    expect run_command("extract new") == prints(">slow\nAC\n")
   })
 }
 
