@@ -464,6 +464,23 @@ test "a region that isn't in the reference doesn't pass for untouched" with scen
   })
 }
 
+test "a region isn't skipped because its sequence's name looks like a header" with scenarios {
+  (row, outcome) = each(
+    ("#2\t0\t4\tgene", prints("gene\t#2:1-4\tdeletion of #2:1\n")),
+    (
+      "track\t0\t4 \tgene",
+      stops(1, "line 1: expected a sequence, a start and an end that isn't before it"),
+    ),
+  )
+
+  with_sample(() => {
+    expect run_command("pack - -o odd", input: ">#2\nGGCC\n>track\nAAAA") == CommandResult {}
+    expect run_command("edit odd - -l line", input: "delete #2:1 G\ndelete track:1 A")
+      == CommandResult {}
+    expect run_command("touched odd - -l line", input: row) == outcome
+  })
+}
+
 // The first version of the program wrote these, from `sample` and `sample_edits`.
 const golden_reference: [u8] = embed "golden/sample.ref"
 const golden_line: [u8] = embed "golden/sample.line"
