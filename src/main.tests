@@ -481,6 +481,41 @@ test "a region isn't skipped because its sequence's name looks like a header" wi
   })
 }
 
+// Text that means something to one of the formats, or to the command line.
+table NamePart | text: Str {
+  hash         | "#"
+  track        | "track"
+  browser      | "browser"
+  delete       | "delete"
+  angle        | ">"
+  colon        | ":"
+  dash         | "-"
+  digit        | "1"
+  accent       | "é"
+}
+
+test "every command reaches a sequence, whatever its name" (first: NamePart, rest: List<NamePart>)
+    with scenarios {
+  name = first.text + rest.map(each => each.text).join("")
+  with_sample(() => {
+    expect run_command("pack - -o odd", input: ">{name}\nACGT") == CommandResult {}
+    expect run_command("edit odd - -l line", input: "delete {name}:2 C") == CommandResult {}
+    expect run_command("info odd -l line") == prints("{name}\t3\n")
+    expect run_command("edits odd -l line") == prints("deletion of {name}:2\n")
+    expect run_command("extract odd -l line --raw -- '{name}' '{name}:2-3'") == prints("AGT\nGT\n")
+    expect run_command("to-line odd -l line -- '{name}:2'") == prints("{name}:2\t-\tdeleted\n")
+    expect run_command("to-reference odd -l line -- '{name}:2'")
+      == prints("{name}:2\t{name}:3\tunchanged\n")
+    for gap in ["\t", " "] {
+      row = [name[..], "0", "4", "gene"].join(gap)
+      expect run_command("touched odd - -l line", input: "#{row}\n{row}")
+        == prints("gene\t{name}:1-4\tdeletion of {name}:2\n")
+      expect run_command("touched odd - -l line", input: [name[..], "4", "0"].join(gap))
+        == stops(1, "line 1: expected a sequence, a start and an end that isn't before it")
+    }
+  })
+}
+
 // The first version of the program wrote these, from `sample` and `sample_edits`.
 const golden_reference: [u8] = embed "golden/sample.ref"
 const golden_line: [u8] = embed "golden/sample.line"
