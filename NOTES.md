@@ -25,7 +25,7 @@
 - A substitution that changes nothing is refused. One that keeps some of its letters counts as substituting them all.
 - A deleted or inserted position is an answer and not an error, so the exit code is 0.
 - A BED region of size 0 is the gap between two letters, printed as `7^8`. An edit touches it by spanning it or inserting there.
-- A line of BED or of edits that starts with `#` is a comment, so BED can't name a sequence that starts with one.
+- A line of BED is skipped if it starts with `#`, or with the word `track` or `browser`. But if its first word is the name of one of the reference's sequences, it has to be a region.
 - If what's given to `extract` is a sequence's name, it means that whole sequence, even if it also looks like a region.
 - A region or a position that isn't in the genome is refused, and then nothing is printed.
 - If `extract` meets a damaged block, it stops there with exit code 3. What it has printed is right, but incomplete.

@@ -5,17 +5,25 @@ import ./places { Region, Span }
 
 pub data Annotation { name: Text, region: Region }
 
-// Returns none for a line that's blank, a comment or a header.
-pub fn parse(line: [u8]) -> Annotation? {
-  text = line.utf8() else fail Refused { reason: "the line isn't UTF-8" }
-  if text.is_blank() or text.starts_with("#") { return none }
+// Returns none for a line that's blank, a comment or a header. `names` are the reference's.
+pub fn parse(line: [u8], names: Set<Text>) -> Annotation? {
+  // A line that begins with a sequence's name is never skipped, which would pass for "not touched".
+  claim if succeeds and result is none and line.word_list().size > 0 {
+    every name in names { name.bytes != line.word_list()[0] }
+  }
 
-  fields = if text.has('\t') { text.split('\t').list() } else { text.words().list() }
+  text = line.utf8() else fail Refused { reason: "the line isn't UTF-8" }
+  words = text.words().list()
+  first_word = try words.first()
+  is_sequence = names.has(first_word)
+  if text.starts_with("#") and not is_sequence { return none }
+
+  fields = if text.has('\t') { text.split('\t').list() } else { words }
   if fields is [sequence, start, end, ..] and parse_span(start, end) is some(span) {
     return Annotation { name: fields.get(3) else ".", region: Region { sequence, span } }
   }
 
-  if text.words().first() is some("track" | "browser") { return none }
+  if first_word is "track" | "browser" and not is_sequence { return none }
   fail Refused { reason: "expected a sequence, a start and an end that isn't before it" }
 }
 

@@ -232,9 +232,12 @@ fn converted_row(line: Line, direction: Direction, position: Str) -> Text {
 
 pub fn touched(reference_path: Path, line_path: Path, bed_path: Path?) {
   line = load_line(line_path, genome.open(reference_path))
+  names = Set.of(line.overlays.keys())
   var report = ""
   each_text_line(io.reader_or_stdin(bed_path), (_, text) => {
-    if annotations.parse(text) is some(annotation) { add_if_touched(edit report, line, annotation) }
+    if annotations.parse(text, names) is some(annotation) {
+      add_if_touched(edit report, line, annotation)
+    }
   })
 
   io.with_stdout(write => write(report))
