@@ -61,6 +61,10 @@ MakeUp is cli.Cli
 Pack is cli.Cli { out as "-o --out REFERENCE" }
 
 fn run(command: Command) {
+  // Only `with_stdout` fails if output is lost, so that main can report it.
+  claim never uses Console except [io.with_stdout]
+  claim never uses Stdout except [io.with_stdout]
+
   match command {
     :make_up(options) => commands.make_up(options.seed, options.sequences, options.size)
     :pack(fasta, options) => commands.pack(fasta.path(), options.out.path())
