@@ -25,7 +25,7 @@ pub fn pack(fasta_path: Path?, out: Path) {
 
 pub fn info(reference_path: Path, line_path: Path?) {
   line = load_line(line_path, genome.open(reference_path))
-  for name, overlay in line.overlays { Console.print("{name}\t{overlay.size}") }
+  io.with_stdout(write => for name, overlay in line.overlays { write("{name}\t{overlay.size}\n") })
 }
 
 pub fn extract(reference_path: Path, line_path: Path?, asked: [Text], is_raw: Bool) {
@@ -178,12 +178,14 @@ spec fn is_saved_with(
 
 pub fn list_edits(reference_path: Path, line_path: Path) {
   line = load_line(line_path, genome.open(reference_path))
-  for name, overlay in line.overlays {
-    for change in overlay.edits {
-      letters = if change.letters.is_empty() { "" } else { "\t{change.letters.utf8_lossy()}" }
-      Console.print("{change.describe(name)}{letters}")
+  io.with_stdout(
+    write => for name, overlay in line.overlays {
+      for change in overlay.edits {
+        letters = if change.letters.is_empty() { "" } else { "\t{change.letters.utf8_lossy()}" }
+        write("{change.describe(name)}{letters}\n")
+      }
     }
-  }
+  )
 }
 
 pub type Direction = to_line | to_reference
@@ -192,9 +194,8 @@ pub fn convert(reference_path: Path, line_path: Path, direction: Direction, posi
   line = load_line(line_path, genome.open(reference_path))
 
   // Convert every position first, so that a mistake in one prints nothing.
-  for row in positions.map(position => converted_row(line, direction, position)) {
-    Console.print(row)
-  }
+  rows = positions.map(position => converted_row(line, direction, position))
+  io.with_stdout(write => for row in rows { write("{row}\n") })
 }
 
 fn converted_row(line: Line, direction: Direction, position: Str) -> Text {
