@@ -74,26 +74,30 @@ proved to return. Those that read a reference suppose that its file doesn't chan
 
 **Extracting**
 - A file that the packer writes holds each sequence's letters, with their case and unknown letters,
-  where opening the file finds them. This starts from the names and letters that the FASTA reader
-  hands over. That packing and opening succeed on good input is only tested.
+  where opening the file finds them. This covers the names and letters that the packer is handed.
+  That it's handed all of the FASTA's, and that packing and opening succeed, is only tested.
 - Reading a stretch of such a reference, or of a line on it, gives exactly those letters of the
   edited sequence, however many blocks and edits it crosses. It never panics, never calls a whole
   block damaged, and gets further at each step. If the disk or the output fails, what it has given
   is right but incomplete.
 - A region that's accepted is the one that was typed, counted from 1, and is inside the line.
+  That every valid region is accepted is only tested.
 - The proof stops where letters are handed to the output. It sees those that go through
   `genome.give`, so a read has to use that. Headers and line breaks are only tested.
 
 **Editing**
 - An edit that's read from a line of text has that line's sequence, place and letters. It replaces
-  exactly the letters that it expects, or inserts on the side of them that it names.
-- Unless the disk fails, it's refused exactly when the reference doesn't have its expected letters at
-  that place. The line's file isn't touched until every edit has passed that check.
+  exactly the letters that it expects, or inserts on the side of them that it names. That a
+  well-formed edit is accepted, and a misspelled one refused, is only tested.
+- Once it's read, and unless the disk fails, an edit is refused exactly when the reference doesn't
+  have its expected letters at that place. The line's file isn't touched until every edit has passed
+  that check.
 - New edits are then refused exactly when one is outside its sequence or overlaps another, new or
   old. To overlap is to share a letter or a gap.
 - The bytes that `edit` makes for the line's file have the old edits and the confirmed ones, each
   under its own sequence, and no others. If such a file loads, it gives those edits, and the
-  reference has the fingerprint that was saved. That it does load is only tested.
+  reference has the fingerprint that was saved. That `edit` starts from the line's existing file,
+  that it saves those bytes, and that they do load, is only tested.
 
 **Converting positions**
 - Every position that's inside its sequence gets an answer, with no panic and no endless loop, and
@@ -107,7 +111,8 @@ proved to return. Those that read a reference suppose that its file doesn't chan
 - The edits that are found for a region are exactly those that overlap it, and finding them always
   returns. The report gains a row exactly when there's one in the region's own sequence, even for a
   region of size 0. A region that isn't in the reference is refused.
-- Reading BED and the words of a row are only tested.
+- A BED line that begins with a sequence's name is never skipped as a comment or a header. The rest
+  of reading BED, and the words of a row, are only tested.
 
 ## What's only tested
 
@@ -115,6 +120,8 @@ proved to return. Those that read a reference suppose that its file doesn't chan
   regions are compared with an independent model, on generated edits of two sequences. test/large.py
   does much the same on 30 million letters.
 - Reading FASTA, which is compared with a model too, and splitting the other text files into lines.
+  Each is tried with any mix of LF, CR LF and CR.
+- That every command reaches a sequence with an odd name, and reports output that it can't write.
 - That the fingerprint is a SHA-256 hash of every name and letter, and that every command refuses a
   line of another reference.
 - That a change to any byte of either file is noticed, and that files from the first version still
