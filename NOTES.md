@@ -3,6 +3,7 @@
 ## Open questions
 - Do an edit's expected letters have to match in case too? The spec says only "match". They do here, since a refusal is easy to mend and a wrong edit isn't.
 - Does an insertion at the very edge of an annotated region touch it? It doesn't here, since the region's own letters stay whole and together.
+- What should `extract chr1:1-2` give if there's a sequence with that very name, as well as a chr1? Packing `extract`'s own output can make one. Here the name wins, and that whole sequence is printed with no warning. The alternative is to refuse it as ambiguous, which would need another way to ask for each.
 
 ## Rules that must always hold
 1. What I extract is exactly the edited sequence, with its case and its unknown letters.
@@ -16,8 +17,8 @@
 ## Other rules
 - In FASTA, edits and BED, a line ends at LF, CR LF or a lone CR, and one file may mix them.
 - A sequence's name is the first word of its header, and the rest isn't kept. Letters with no header are named `sequence`.
-- Blanks between letters are skipped. A repeated name, a sequence with no letters and a letter that isn't an IUPAC DNA code (such as U, X or -) are refused.
-- `pack` refuses an output that exists or appears meanwhile, and one that another `pack` is making.
+- Blanks between letters are skipped. A repeated name, a sequence with no letters and a letter that isn't an IUPAC DNA code (such as U, X or -) are refused. So is FASTA that starts with a byte-order mark.
+- `pack` refuses an output that exists or appears meanwhile, and one that another `pack` is making. On a disk with neither hard links nor an exclusive rename, it could still replace a file that another program makes in the last instant.
 - A `pack` that's interrupted leaves a hidden, unfinished file beside its output. The next `pack` to that name removes it.
 - A line works with any reference that has the same names and letters in the same order, so a reference can be packed again.
 - Two edits overlap if they change the same letter, if an insertion is strictly inside the other, or if both insert into the same gap. An insertion's expected letters only confirm its place, and another edit may change them.
@@ -25,7 +26,8 @@
 - A substitution that changes nothing is refused. One that keeps some of its letters counts as substituting them all.
 - A deleted or inserted position is an answer and not an error, so the exit code is 0.
 - A BED region of size 0 is the gap between two letters, printed as `7^8`. An edit touches it by spanning it or inserting there.
+- `pack` can't tell FASTA that was cut short from a shorter genome, so check its sizes with `info`.
 - A line of BED is skipped if it starts with `#`, or with the word `track` or `browser`. But if its first word is the name of one of the reference's sequences, it has to be a region.
-- If what's given to `extract` is a sequence's name, it means that whole sequence, even if it also looks like a region.
+- If an option such as `--line` is given twice, the last one counts.
 - A region or a position that isn't in the genome is refused, and then nothing is printed.
 - If `extract` meets a damaged block, it stops there with exit code 3. What it has printed is right, but incomplete.
