@@ -1,7 +1,7 @@
 // Saves a file that's too large for `io.save_new`, which needs all of it in memory.
 import file_changes
 import io
-import system { Disk, FsError }
+import system { Disk }
 
 // Like `io.save_with`, but the step that gives the file its name fails if that's taken. It fails
 // with `busy` if another save of that name is under way.
