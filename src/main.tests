@@ -620,3 +620,42 @@ test "how lines end changes no file, report or line number" (endings: [Ending; 3
       == stops(1, "line 7: there's no sequence named chr3")
   })
 }
+
+test "an edit in capitals is accepted where the reference is lowercase" with scenarios {
+  with_sample(() => {
+    expect run_command("edit ref - -l line", input: "delete chr1:5 ACG") == CommandResult {}
+    expect run_command("extract ref chr1:1-6 -l line --raw") == prints("ACGTtN\n")
+  })
+}
+
+test "new letters are kept as typed, and the rest in the reference's case" with scenarios {
+  edits = """
+    substitute chr1:2 c T
+    insert-after chr1:4 TA gg
+    substitute chr1:6 c C
+    delete chr1:7 GTnn
+    substitute chr1:11 N G
+    """
+
+  with_sample(() => {
+    expect run_command("edit ref - -l line", input: edits) == CommandResult {}
+    expect run_command("extract ref chr1 -l line") == prints(">chr1\nATGTaggCGnRYACGTACGT\n")
+  })
+}
+
+test "an edit in another case is still refused if it's wrong or changes nothing" with scenarios {
+  (request, reason) = each(
+    ("delete chr1:12 NrC", "chr1:14 is Y in the reference, not C"),
+    ("delete chr1:4 tAGa", "chr1:6 is c in the reference, not G"),
+    ("substitute chr1:6 G c", "chr1:6 is c in the reference, not G"),
+    ("substitute chr1:15 ac AC", "the substitution changes nothing"),
+    ("substitute chr1:5 A A", "the substitution changes nothing"),
+    ("substitute chr1:6 C c", "the substitution changes nothing"),
+    ("substitute chr1:6 C C", "the substitution changes nothing"),
+  )
+
+  with_sample(() => {
+    expect run_command("edit ref - -l line", input: request) == stops(1, "line 1: {reason}")
+    expect read_file_bytes("line") is none
+  })
+}
