@@ -10,7 +10,13 @@ pub type Place = Int where 1 <= it <= 10
 type Length = Int where 1 <= it <= 3
 type Action = substitute | delete | insert_before | insert_after
 
-pub data Step { sequence: Sequence, action: Action, place: Place, length: Length }
+pub data Step {
+  sequence: Sequence,
+  action: Action,
+  place: Place,
+  length: Length,
+  capitals: [Bool; 3],  // Which of the expected letters are typed as capitals.
+}
 
 fn Step.first(self) -> Int { (@place - 1) % @sequence.reference.size + 1 }
 fn Step.last(self) -> Int { min(@first() + @length - 1, @sequence.reference.size) }
@@ -25,7 +31,12 @@ fn Step.letters(self) -> Str {
 }
 
 pub fn Step.text(self) -> Text {
-  "{@action.name.replace("_", "-")} {@sequence.name}:{@first()} {@expected()} {@letters()}"
+  var typed = ""
+  for i, letter in @expected().bytes {
+    typed.push(if @capitals[i] { letter.upper_ascii() } else { letter.lower_ascii() })
+  }
+
+  "{@action.name.replace("_", "-")} {@sequence.name}:{@first()} {typed} {@letters()}"
 }
 
 pub fn range_text(first: Int, last: Int) -> Text {

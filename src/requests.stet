@@ -28,9 +28,16 @@ pub spec fn is_anchored(changed: Span, expected: Span) -> Bool {
 
 pub spec fn Request.edit_asked(self) -> Edit { @change }
 
-// Whether a sequence has the request's expected letters at its place.
+// Whether a sequence has the request's expected letters at its place, in either case.
 pub spec fn Request.matches(self, letters: [u8]) -> Bool {
-  appears_at(letters, @expected, @region.span.start)
+  Span { start, end } = @region.span
+  end <= letters.size and letters[start..end].equals_no_case_ascii(@expected)
+}
+
+// Whether the edit would leave a sequence exactly as it is, case included.
+spec fn Request.changes_nothing(self, letters: [u8]) -> Bool {
+  Span { start, end } = @change.span
+  end <= letters.size and letters[start..end] == @change.letters
 }
 
 // Whether a request is what these words say: an action, a place, the old letters and any new ones.
@@ -98,10 +105,12 @@ pub fn Request.confirm(self, edit reference: Genome) -> Edit {
     if (old reference).has(source) { reference.has(source) }
   }
 
-  // Unless the disk fails, an edit is refused exactly when its expected letters aren't there.
+  // Unless the disk fails, an edit is refused exactly when its expected letters aren't there, or it
+  // changes nothing.
   claim every source: Source {
     if (old reference).has(source) and source.name == @region.sequence {
-      fails io.Error or if @matches(source.letters) { succeeds } else { fails Refused }
+      is_right = @matches(source.letters) and not @changes_nothing(source.letters)
+      fails io.Error or if is_right { succeeds } else { fails Refused }
     }
   }
 

@@ -11,10 +11,47 @@ test "each action's edit" {
   expect request.compare("ACG") == Edit { span: Span { start, end }, letters: letters.bytes }
 }
 
-test "the expected letters have to match, case included" {
+test "the expected letters have to match, apart from their case" {
   request = try parse("delete chr1:5 ACG")
   expect request.compare("ACT") fails Refused { reason: "chr1:7 is T in the reference, not G" }
-  expect request.compare("aCG") fails Refused { reason: "chr1:5 is a in the reference, not A" }
+  expect request.compare("aCG") == Edit { span: Span { start: 4, end: 7 }, letters: [] }
+}
+
+// Each of the 15 codes as a capital, and then in lowercase.
+const codes = "AaCcGgTtNnRrYySsWwKkMmBbDdHhVv"
+
+test "in every kind of edit, a code matches itself in either case, and no other" {
+  (action, letters) =
+    each(("delete", ""), ("insert-before", "Ac"), ("insert-after", "Ac"), ("substitute", "Tg"))
+  for i, typed in codes.bytes {
+    request = try parse("{action} s:1 a{Char(typed)} {letters}")
+    for j, stored in codes.bytes {
+      if i / 2 == j / 2 {
+        expect request.compare(['A', stored]).letters == letters.bytes
+      } else {
+        expect request.compare(['A', stored]) fails Refused(e)
+          and e.reason == "s:2 is {Char(stored)} in the reference, not {Char(typed)}"
+      }
+    }
+  }
+}
+
+test "a substitution may change just case, unless it repeats the reference or what it expects" {
+  spellings = ["ac", "aC", "Ac", "AC"]
+  (stored, typed, letters) = (each(spellings), each(spellings), each(spellings))
+  refusal: Text? = {
+    request = parse("substitute s:1 {typed} {letters}") else panic("it isn't a comment")
+    expect request.compare(stored).letters == letters.bytes
+    none
+  } catch e {
+    e.reason
+  }
+
+  if letters == stored or letters == typed {
+    expect refusal == "the substitution changes nothing"
+  } else {
+    expect refusal is none
+  }
 }
 
 test "blank lines and comments hold no edit" { expect parse(each("", " \t", "# note")) is none }

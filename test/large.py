@@ -36,7 +36,7 @@ while at < len(reference) - 200_000:
 
     size = 150_000 if rng.random() < 0.0001 else rng.randint(1, 9)
     action = rng.choice(["substitute", "delete", "insert-before"])
-    old = reference[at:at + size]
+    old = rng.choice([str, str.upper, str.lower, str.swapcase])(reference[at:at + size])
     new = "" if action == "delete" else "K" + new_letters(size - 1)
     edits.append(f"{action} chr1:{at + 1} {old} {new}")
     touched.append(f"edit{len(edits)}")
