@@ -1,13 +1,12 @@
 # Notes
 
 ## Open questions
-- Do an edit's expected letters have to match in case too? The spec says only "match". They do here, since a refusal is easy to mend and a wrong edit isn't.
 - Does an insertion at the very edge of an annotated region touch it? It doesn't here, since the region's own letters stay whole and together.
 - What should `extract chr1:1-2` give if there's a sequence with that very name, as well as a chr1? Packing `extract`'s own output can make one. Here the name wins, and that whole sequence is printed with no warning. The alternative is to refuse it as ambiguous, which would need another way to ask for each.
 
 ## Rules that must always hold
-1. What I extract is exactly the edited sequence, with its case and its unknown letters.
-2. An edit is refused if the letters that it expects aren't in the reference.
+1. What I extract is exactly the edited sequence, with its case and its unknown letters. It has my new letters as I typed them, and all others in the reference's own case, however I typed the expected ones.
+2. An edit is refused if its expected letters differ from the reference's in anything but case, and is never refused as a mismatch for case alone.
 3. An edit is refused if it overlaps another, and a refusal leaves my line as it was.
 4. A deleted position is reported as deleted, and an inserted one as inserted. Neither is ever mapped to a neighbor.
 5. Any other position converts to the same letter on the other side, and back again.
@@ -23,7 +22,8 @@
 - A line works with any reference that has the same names and letters in the same order, so a reference can be packed again.
 - Two edits overlap if they change the same letter, if an insertion is strictly inside the other, or if both insert into the same gap. An insertion's expected letters only confirm its place, and another edit may change them.
 - Giving a line an edit that it already has is an overlap. To take an edit back, make the line again.
-- A substitution that changes nothing is refused. One that keeps some of its letters counts as substituting them all.
+- A mismatch names the first position that differs in more than case, with the reference's letter as stored and the expected one as typed.
+- A substitution that keeps some of its letters counts as substituting them all.
 - A deleted or inserted position is an answer and not an error, so the exit code is 0.
 - A BED region of size 0 is the gap between two letters, printed as `7^8`. An edit touches it by spanning it or inserting there.
 - `pack` can't tell FASTA that was cut short from a shorter genome, so check its sizes with `info`.

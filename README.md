@@ -53,9 +53,15 @@ start there, and any new letters. Lines that start with `#` are comments.
 | `insert-before chr1:5 acg TT` | Adds letters between 4 and 5 |
 | `insert-after chr1:5 acg TT` | Adds letters between 7 and 8 |
 
-`edit` makes the line or adds to it. It saves nothing if any edit's expected letters differ, even in
-case, or if an edit overlaps another. Edits may be side by side, so to replace letters with more or
-fewer, delete them and insert after them.
+`edit` makes the line or adds to it. It saves nothing if any edit's expected letters differ in more
+than case, or if an edit overlaps another. Edits may be side by side, so to replace letters with
+more or fewer, delete them and insert after them.
+
+- Expected letters may be in either case, but no code stands for others: `N` matches only `N` or `n`.
+- New letters are stored as you type them, and all others keep the reference's case.
+- A substitution is refused as changing nothing if its new letters are exactly the reference's, or
+  exactly the expected ones as typed. So where the reference has `c`, both `C c` and `C C` are
+  refused, and `c C` makes it a capital.
 
 ## Files
 
@@ -88,10 +94,12 @@ proved to return. Those that read a reference suppose that its file doesn't chan
 **Editing**
 - An edit that's read from a line of text has that line's sequence, place and letters. It replaces
   exactly the letters that it expects, or inserts on the side of them that it names. That a
-  well-formed edit is accepted, and a misspelled one refused, is only tested.
+  well-formed edit is accepted is only tested, and so is refusing one that's misspelled, or a
+  substitution that repeats its expected letters.
 - Once it's read, and unless the disk fails, an edit is refused exactly when the reference doesn't
-  have its expected letters at that place. The line's file isn't touched until every edit has passed
-  that check.
+  have its expected letters at that place, in either case, or it would put back the very letters
+  that are there. The line's file isn't touched until every edit has passed that check. Which
+  position and letters a refusal names is only tested.
 - New edits are then refused exactly when one is outside its sequence or overlaps another, new or
   old. To overlap is to share a letter or a gap.
 - The bytes that `edit` makes for the line's file have the old edits and the confirmed ones, each

@@ -90,14 +90,17 @@ pub fn parse(line: [u8]) -> Request? {
 const usage =
   "expected substitute, insert-before or insert-after PLACE OLD NEW, or delete PLACE OLD"
 
+const no_change = "the substitution changes nothing"
+
 fn check_substitution(expected: Str, letters: Str) {
-  if letters == expected { fail Refused { reason: "the substitution changes nothing" } }
+  if letters == expected { fail Refused { reason: no_change } }
   if letters.size != expected.size {
     fail Refused { reason: "a substitution has to keep the size, so delete and insert instead" }
   }
 }
 
-// Returns the edit, if the reference has the expected letters at the request's place.
+// Returns the edit, if the reference has the expected letters at the request's place, and the edit
+// changes something.
 pub fn Request.confirm(self, edit reference: Genome) -> Edit {
   claim never panics
   claim never uses files except [files.read]
@@ -127,16 +130,22 @@ pub fn Request.confirm(self, edit reference: Genome) -> Edit {
 // Returns the edit, given the letters that the reference has in the request's region.
 fn Request.compare(self, found: [u8]) -> Edit {
   require found.size == @expected.size
-  claim succeeds == (found == @expected)
+  claim succeeds
+    == (found.equals_no_case_ascii(@expected)
+      and (@change.span != @region.span or @change.letters != found))
   claim if succeeds { result == @change }
 
   for i, letter in found {
-    if letter != @expected[i] {
+    if letter.lower_ascii() != @expected[i].lower_ascii() {
       place = "{@region.sequence}:{@region.span.start + i + 1}"
       fail Refused {
         reason: "{place} is {Char(letter)} in the reference, not {Char(@expected[i])}",
       }
     }
+  }
+
+  if @change.kind() is :substitution and @change.letters == found {
+    fail Refused { reason: no_change }
   }
 
   @change

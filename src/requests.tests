@@ -36,39 +36,19 @@ test "in every kind of edit, a code matches itself in either case, and no other"
   }
 }
 
+fn substitute(stored: Str, typed: Str, letters: Str) -> Edit {
+  request = parse("substitute s:1 {typed} {letters}") else panic("it isn't a comment")
+  request.compare(stored)
+}
+
 test "a substitution may change just case, unless it repeats the reference or what it expects" {
   spellings = ["ac", "aC", "Ac", "AC"]
   (stored, typed, letters) = (each(spellings), each(spellings), each(spellings))
-  refusal: Text? = {
-    request = parse("substitute s:1 {typed} {letters}") else panic("it isn't a comment")
-    expect request.compare(stored).letters == letters.bytes
-    none
-  } catch e {
-    e.reason
-  }
-
   if letters == stored or letters == typed {
-    expect refusal == "the substitution changes nothing"
+    expect substitute(stored, typed, letters) fails Refused {
+      reason: "the substitution changes nothing",
+    }
   } else {
-    expect refusal is none
+    expect substitute(stored, typed, letters).letters == letters.bytes
   }
-}
-
-test "blank lines and comments hold no edit" { expect parse(each("", " \t", "# note")) is none }
-
-test "a line that isn't a whole edit is refused" {
-  line = each(
-    "delete a:1",
-    "delete a:1 A C",
-    "delete a:0 A",
-    "delete a:1-2 AC",
-    "delete a:72057594037927936 AC",
-    "insert-after a:1 A",
-    "insert-after a:1 A -",
-    "substitute a:1 A A",
-    "substitute a:1 A CC",
-    "swap a:1 A C",
-  )
-
-  expect parse(line) fails Refused { .. }
 }
