@@ -659,3 +659,14 @@ test "an edit in another case is still refused if it's wrong or changes nothing"
     expect read_file_bytes("line") is none
   })
 }
+
+test "a second line is refused, and doesn't take the place of the first" with scenarios {
+  with_line(() => {
+    expect run_command("edit ref - -l tall") == CommandResult {}
+    before = (read_file_bytes("line"), read_file_bytes("tall"))
+    refusal = stops(2, "--line was given twice (see --help)")
+    expect run_command("touched ref - -l line -l tall", input: "chr1 5 12 height") == refusal
+    expect run_command("edit ref - -l tall --line line", input: "delete chr1:22 T\n") == refusal
+    expect (read_file_bytes("line"), read_file_bytes("tall")) == before
+  })
+}
