@@ -1,7 +1,7 @@
 // These tests run the real main on a simulated machine.
 import server/scenarios {
-  CommandResult, check_all_or_nothing, check_concurrent, read_file, read_file_bytes, run_command,
-  start_command, write_file,
+  CommandResult, check_all_or_nothing, check_concurrent, main_host, read_file, read_file_bytes,
+  run_command, start_command, write_file,
 }
 import sim
 import ./model { Model, Sequence }
@@ -668,5 +668,82 @@ test "a second line is refused, and doesn't take the place of the first" with sc
     expect run_command("touched ref - -l line -l tall", input: "chr1 5 12 height") == refusal
     expect run_command("edit ref - -l tall --line line", input: "delete chr1:22 T\n") == refusal
     expect (read_file_bytes("line"), read_file_bytes("tall")) == before
+  })
+}
+
+// Each command with its operands, in the order that --help lists them.
+const command_lines: List<Text> = [
+  "make-up",
+  "pack fasta",
+  "info ref",
+  "extract ref",
+  "edit ref -",
+  "edits ref",
+  "to-line ref chr1:1",
+  "to-reference ref chr1:1",
+  "touched ref -",
+]
+
+// The commands or options that a --help lists besides itself, such as "-l, --line LINE".
+fn listed_in_help(command: Str) -> List<Text> {
+  var listed = List<Text>()
+  for row in run_command("{command} --help").stdout.lines() {
+    if row.strip_prefix("  ") is some(entry) { listed.push(entry.cut_text("  ").0) }
+  }
+
+  listed.filter(entry => entry != "-h, --help")
+}
+
+// Each way to give an option that --help lists. The values are both numbers and names of files.
+fn spellings(option: Str) -> List<Text> {
+  words = option.words().map(word => word.replace(",", ""))
+  names = words.filter(word => word.starts_with("-"))
+  if names == words { return names }
+
+  var found = List<Text>()
+  for name in names {
+    joint = if name.starts_with("--") { "=" } else { "" }
+    found.extend(["{name} 1", "{name}{joint}2"])
+  }
+
+  found
+}
+
+test "every command refuses each of its options twice, however it's spelled" with scenarios {
+  command = each(command_lines)
+  with_sample(() => {
+    expect listed_in_help("").map(entry => copy entry.cut(' ').0)
+      == command_lines.map(entry => copy entry.cut(' ').0)
+    expect run_command("edit ref - -l 1") == CommandResult {}
+    before = main_host().edit_disk(disk => copy disk.files)
+    options = listed_in_help(command)
+    expect not options.is_empty()
+    for option in options {
+      name =
+        option.words().first_where(word => word.starts_with("--")) else panic("it has a long name")
+      for first in spellings(option) {
+        for second in spellings(option) {
+          expect run_command("{command} {first} {second}", input: "delete chr1:1 A")
+            == stops(2, "{name} was given twice (see --help)")
+        }
+      }
+    }
+
+    expect main_host().edit_disk(disk => copy disk.files) == before
+  })
+}
+
+test "an option is repeated across other arguments, but not by a name that looks like it"
+    with scenarios {
+  with_line(() => {
+    expect run_command("extract --raw ref -l line chr1 --raw -- chr2")
+      == stops(2, "--raw was given twice (see --help)")
+    expect run_command("extract -l line ref --raw chr1 -l line")
+      == stops(2, "--line was given twice (see --help)")
+
+    expect run_command("extract ref chr2 chr2 --raw") == prints("GGCC\nGGCC\n")
+    expect run_command("pack - -o odd", input: ">--raw\nACGT") == CommandResult {}
+    expect run_command("edit odd - --line=--raw", input: "delete --raw:1 A") == CommandResult {}
+    expect run_command("extract odd --line=--raw --raw -- --raw --raw") == prints("CGT\nCGT\n")
   })
 }
