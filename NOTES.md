@@ -1,6 +1,7 @@
 # Notes
 
 ## Open questions
+- Should a repeated option be refused even after `--help`, as in `info --help --help`? It isn't here. Help is printed as soon as it's asked for, with exit code 0, whatever mistakes follow it, and no command runs.
 - Does an insertion at the very edge of an annotated region touch it? It doesn't here, since the region's own letters stay whole and together.
 - What should `extract chr1:1-2` give if there's a sequence with that very name, as well as a chr1? Packing `extract`'s own output can make one. Here the name wins, and that whole sequence is printed with no warning. The alternative is to refuse it as ambiguous, which would need another way to ask for each.
 
@@ -12,6 +13,7 @@
 5. Any other position converts to the same letter on the other side, and back again.
 6. A region is reported if an edit touched it, and only then.
 7. A damaged file, or a line with the wrong reference, gives an error and never wrong letters.
+8. No command succeeds while ignoring a line that I named.
 
 ## Other rules
 - In FASTA, edits and BED, a line ends at LF, CR LF or a lone CR, and one file may mix them.
@@ -28,6 +30,6 @@
 - A BED region of size 0 is the gap between two letters, printed as `7^8`. An edit touches it by spanning it or inserting there.
 - `pack` can't tell FASTA that was cut short from a shorter genome, so check its sizes with `info`.
 - A line of BED is skipped if it starts with `#`, or with the word `track` or `browser`. But if its first word is the name of one of the reference's sequences, it has to be a region.
-- If an option such as `--line` is given twice, the last one counts.
+- An option that's given twice is named in the error. Nothing goes to standard output, and no file is made or changed.
 - A region or a position that isn't in the genome is refused, and then nothing is printed.
 - If `extract` meets a damaged block, it stops there with exit code 3. What it has printed is right, but incomplete.

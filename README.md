@@ -38,6 +38,8 @@ Build it with `stet build -o tmp/cropgen`, and put that file on your PATH.
 - `extract` takes regions, names of sequences, or nothing for the whole genome. With `--line` the
   positions are the line's own, and without it you get the reference. `--raw` prints just letters.
 - `-` in place of a text file reads standard input. Each command has `--help`.
+- Giving an option twice is a wrong command line, even with the same value. So a command takes one
+  `--line` at a time.
 - The exit code is 1 if something was refused, 2 for a wrong command line, and 3 for a file that
   can't be read or written, or is damaged.
 
@@ -129,7 +131,8 @@ proved to return. Those that read a reference suppose that its file doesn't chan
   does much the same on 30 million letters.
 - Reading FASTA, which is compared with a model too, and splitting the other text files into lines.
   Each is tried with any mix of LF, CR LF and CR.
-- That every command reaches a sequence with an odd name, and reports output that it can't write.
+- That every command reaches a sequence with an odd name, reports output that it can't write, and
+  refuses an option that's given twice.
 - That the fingerprint is a SHA-256 hash of every name and letter, and that every command refuses a
   line of another reference.
 - That a change to any byte of either file is noticed, and that files from the first version still

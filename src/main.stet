@@ -60,6 +60,25 @@ Extract is cli.Cli { line as "-l --line LINE" }
 MakeUp is cli.Cli
 Pack is cli.Cli { out as "-o --out REFERENCE" }
 
+// Reads the command line, in which no option may be given twice.
+fn read_command() -> Command {
+  command = cli.read<Command>("cropgen", reject_repeats: true)
+
+  // `reject_repeats` lets a flag be repeated. A value that looks like an option has to be joined to
+  // its own option's name, so it can't be mistaken for one here.
+  var given = Set<Text>()
+  for argument in Env.args() {
+    if argument == "--" { break }
+    if given.has(argument) {
+      fail cli.invalid("cropgen", "{system.unquoted_line(argument)} was given twice")
+    }
+
+    if argument.starts_with("--") { given.add(argument) }
+  }
+
+  command
+}
+
 fn run(command: Command) {
   // Only `with_stdout` fails if output is lost, so that main can report it.
   claim never uses Console except [io.with_stdout]
@@ -88,7 +107,7 @@ fn report(exit_code: u8, message: Str) -> u8 {
 }
 
 fn main() -> u8 {
-  command = cli.read<Command>("cropgen") catch e { return cli.report(e) }
+  command = read_command() catch e { return cli.report(e) }
   run(command) catch e {
     return match e {
       Refused(refusal) => report(1, refusal.reason)
