@@ -747,3 +747,15 @@ test "an option is repeated across other arguments, but not by a name that looks
     expect run_command("extract odd --line=--raw --raw -- --raw --raw") == prints("CGT\nCGT\n")
   })
 }
+
+const mark = "\u{feff}"  // A byte-order mark.
+
+test "pack skips a byte-order mark at the start, but not among the letters" with scenarios {
+  with_sample(() => {
+    write_file("marked", "{mark}>chr1\nACGTacgtNNnnRYACGTACGT\n")
+    expect run_command("pack marked -o new") == CommandResult {}
+    expect run_command("extract new") == prints(">chr1\nACGTacgtNNnnRYACGTACGT\n")
+    expect run_command("pack - -o bad", input: "{mark}>chr1\nACGT\n{mark}ACGT\n")
+      == stops(1, "line 3: the byte 0xef isn't a DNA letter")
+  })
+}
