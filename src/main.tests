@@ -759,3 +759,63 @@ test "pack skips a byte-order mark at the start, but not among the letters" with
       == stops(1, "line 3: the byte 0xef isn't a DNA letter")
   })
 }
+
+// Runs a command whose input arrives in pieces, each after it has read the one before.
+fn run_slowly(command: Str, input: [u8], piece_size: Int) -> CommandResult {
+  running = start_command(command)
+  for piece in input.chunks(piece_size) {
+    running.type_bytes(piece)
+    if running.wait_for_exit(1s) is not none { break }
+  }
+
+  running.close_input()
+  exit_code = running.wait_for_exit(1s) else panic("its input has ended")
+  CommandResult { exit_code, stdout: running.stdout(), stderr: running.stderr() }
+}
+
+test "a byte-order mark changes nothing that pack does, however it arrives" with scenarios {
+  fasta = each(sample, "A", "ACGT", "\r\n>a\rAC", " AC", "", ">", ">a\nAU")
+  with_sample(() => {
+    unmarked = (run_command("pack - -o plain", input: fasta), read_file_bytes("plain"))
+    write_file("marked", mark + fasta)
+    expect (run_command("pack marked -o new"), read_file_bytes("new")) == unmarked
+    for size in [1, 2, 3, 4, 100] {
+      outcome = run_slowly("pack - -o new{size}", mark + fasta, size)
+      expect (outcome, read_file_bytes("new{size}")) == unmarked
+    }
+  })
+}
+
+test "a byte-order mark changes nothing in edits or BED, however it arrives" with scenarios {
+  size = each(1, 2, 3, 4, 100)
+  with_line(() => {
+    expect run_slowly("edit ref - -l same", mark + sample_edits, size) == CommandResult {}
+    expect read_file_bytes("same") == read_file_bytes("line")
+    expect run_slowly("touched ref - -l line", "{mark}chr1 5 12 height", size)
+      == prints("height\tchr1:6-12\tdeletion of chr1:7-10\n")
+  })
+}
+
+test "pack refuses a second byte-order mark, part of one, or one after the start" with scenarios {
+  (before, mark_size, after, line_number) = each(
+    (mark, 3, ">a\nAC", 1),
+    ("", 1, ">a\nAC", 1),
+    ("", 2, ">a\nAC", 1),
+    ("", 1, "", 1),
+    ("", 2, "", 1),
+    ("", 2, mark, 1),
+    (" ", 3, "AC", 1),
+    ("\n", 3, ">a\nAC", 2),
+    (">a\n", 3, "AC", 2),
+    (">a\nA", 3, "C", 2),
+    (">a\nAC\n", 3, ">b\nAC", 3),
+  )
+
+  with_sample(() => {
+    for size in [1, 2, 3, 4, 100] {
+      expect run_slowly("pack - -o bad", concat([before, mark.bytes[..mark_size], after]), size)
+        == stops(1, "line {line_number}: the byte 0xef isn't a DNA letter")
+      expect read_file_bytes("bad") is none
+    }
+  })
+}
