@@ -130,7 +130,7 @@ proved to return. Those that read a reference suppose that its file doesn't chan
   regions are compared with an independent model, on generated edits of two sequences. test/large.py
   does much the same on 30 million letters.
 - Reading FASTA, which is compared with a model too, and splitting the other text files into lines.
-  Each is tried with any mix of LF, CR LF and CR.
+  Each is tried with any mix of LF, CR LF and CR, and with a byte-order mark that arrives in pieces.
 - That every command reaches a sequence with an odd name, reports output that it can't write, and
   refuses an option that's given twice.
 - That the fingerprint is a SHA-256 hash of every name and letter, and that every command refuses a
