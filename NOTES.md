@@ -2,8 +2,6 @@
 
 ## Open questions
 - Should a repeated option be refused even after `--help`, as in `info --help --help`? It isn't here. Help is printed as soon as it's asked for, with exit code 0, whatever mistakes follow it, and no command runs.
-- Does an insertion at the very edge of an annotated region touch it? It doesn't here, since the region's own letters stay whole and together.
-- What should `extract chr1:1-2` give if there's a sequence with that very name, as well as a chr1? Packing `extract`'s own output can make one. Here the name wins, and that whole sequence is printed with no warning. The alternative is to refuse it as ambiguous, which would need another way to ask for each.
 
 ## Rules that must always hold
 1. What I extract is exactly the edited sequence, with its case and its unknown letters. It has my new letters as I typed them, and all others in the reference's own case, however I typed the expected ones.
@@ -28,9 +26,11 @@
 - A mismatch names the first position that differs in more than case, with the reference's letter as stored and the expected one as typed.
 - A substitution that keeps some of its letters counts as substituting them all.
 - A deleted or inserted position is an answer and not an error, so the exit code is 0.
+- An insertion at a region's very edge doesn't touch it.
 - A BED region of size 0 is the gap between two letters, printed as `7^8`. An edit touches it by spanning it or inserting there.
 - `pack` can't tell FASTA that was cut short from a shorter genome, so check its sizes with `info`.
 - A line of BED is skipped if it starts with `#`, or with the word `track` or `browser`. But if its first word is the name of one of the reference's sequences, it has to be a region.
 - An option that's given twice is named in the error. Nothing goes to standard output, and no file is made or changed.
+- An argument of `extract` that's exactly a sequence's name means that whole sequence, even if it also reads as a region.
 - A region or a position that isn't in the genome is refused, and then nothing is printed.
 - If `extract` meets a damaged block, it stops there with exit code 3. What it has printed is right, but incomplete.

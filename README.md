@@ -37,6 +37,9 @@ Build it with `stet build -o tmp/cropgen`, and put that file on your PATH.
   which counts from 0 and leaves out the end. They describe the reference.
 - `extract` takes regions, names of sequences, or nothing for the whole genome. With `--line` the
   positions are the line's own, and without it you get the reference. `--raw` prints just letters.
+- An argument of `extract` that's exactly a sequence's name means that whole sequence, even if it
+  also reads as a region. So if a sequence is named `chr1:1-2`, as packing `extract`'s own output can
+  leave one, `extract` gives that for `chr1:1-2`, with no warning, and not two letters of chr1.
 - `-` in place of a text file reads standard input. Each command has `--help`.
 - Giving an option twice is a wrong command line, even with the same value. So a command takes one
   `--line` at a time.

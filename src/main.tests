@@ -141,6 +141,13 @@ test "extract prints any stretch of the reference" with scenarios {
   })
 }
 
+test "a sequence's name means all of it, even if that also reads as a region" with scenarios {
+  with_sample(() => {
+    expect run_command("pack - -o odd", input: ">chr1\nACGT\n>chr1:1-2\nGGG") == CommandResult {}
+    expect run_command("extract odd chr1:1-2 chr1:1-3 --raw") == prints("GGG\nACG\n")
+  })
+}
+
 test "a region that isn't there is refused, and nothing is printed" with scenarios {
   with_sample(() => {
     expect run_command("extract ref chr2 chr3") == stops(1, "there's no sequence named chr3")
