@@ -1,7 +1,7 @@
 # Notes
 
 ## Open questions
-- Should a repeated option be refused even after `--help`, as in `info --help --help`? It isn't here. Help is printed as soon as it's asked for, with exit code 0, whatever mistakes follow it, and no command runs.
+- Should a VCF record with more or fewer columns than its header be skipped if its seventh isn't `PASS` or `.`? Here it's refused as malformed, since that column may not be its FILTER.
 
 ## Rules that must always hold
 1. What I extract is exactly the edited sequence, with its case and its unknown letters. It has my new letters as I typed them, and all others in the reference's own case, however I typed the expected ones.
@@ -12,12 +12,15 @@
 6. A region is reported if an edit touched it, and only then.
 7. A damaged file, or a line with the wrong reference, gives an error and never wrong letters.
 8. No command succeeds while ignoring a line that I named.
+9. The VCF that a line prints is always accepted into a new line, which then has exactly the same letters, case included.
+10. No two printed records share a letter of the reference.
+11. Every record that I give is applied whole or counted as skipped, or else the file is refused and my line stays as it was.
 
 ## Other rules
-- In FASTA, edits and BED, a line ends at LF, CR LF or a lone CR, and one file may mix them.
+- In FASTA, edits, VCF and BED, a line ends at LF, CR LF or a lone CR, and one file may mix them.
 - A sequence's name is the first word of its header, and the rest isn't kept. Letters with no header are named `sequence`.
 - Blanks between letters are skipped. A repeated name, a sequence with no letters and a letter that isn't an IUPAC DNA code (such as U, X or -) are refused.
-- One UTF-8 byte-order mark is skipped at the very start of FASTA, edits or BED, and a reference is byte for byte what it would be without it. `pack` refuses a second mark, part of one, or one among the letters.
+- One UTF-8 byte-order mark is skipped at the very start of FASTA, edits, VCF or BED, and a reference is byte for byte what it would be without it. `pack` refuses a second mark, part of one, or one among the letters.
 - `pack` refuses an output that exists or appears meanwhile, and one that another `pack` is making. On a disk with neither hard links nor an exclusive rename, it could still replace a file that another program makes in the last instant.
 - A `pack` that's interrupted leaves a hidden, unfinished file beside its output. The next `pack` to that name removes it.
 - A line works with any reference that has the same names and letters in the same order, so a reference can be packed again.
@@ -31,6 +34,15 @@
 - `pack` can't tell FASTA that was cut short from a shorter genome, so check its sizes with `info`.
 - A line of BED is skipped if it starts with `#`, or with the word `track` or `browser`. But if its first word is the name of one of the reference's sequences, it has to be a region.
 - An option that's given twice is named in the error. Nothing goes to standard output, and no file is made or changed.
+- `--help` prints help and exits with 0, whatever follows it. No command runs.
 - An argument of `extract` that's exactly a sequence's name means that whole sequence, even if it also reads as a region.
 - A region or a position that isn't in the genome is refused, and then nothing is printed.
 - If `extract` meets a damaged block, it stops there with exit code 3. What it has printed is right, but incomplete.
+- A VCF's header has the eight standard columns, and then any samples after FORMAT. A `--sample` that it names twice is refused.
+- Blank lines of a VCF aren't records, and aren't counted. Every other line after the header is a record, even if it starts with `#`, as a sequence's name may. A second header is refused, and so is any line that isn't UTF-8.
+- The picked sample needs a GT, made of numbers and dots. Only the allele that's chosen has to be among the ALTs, and a chosen ALT of `.` is skipped.
+- `--haplotype` only matters for a mixed GT, which is refused if it has fewer alleles than that.
+- An ALT that differs from REF only in case is a change. But as in an edits file, a substitution is refused if its new letters are exactly the reference's.
+- Records overlap only if their edits do, once the shared letters are dropped. The refusal gives the record's line number, or the later one's if both edits are in the file.
+- Skipped records are only reported once the line is saved.
+- If `edits --vcf` meets a damaged block, it prints nothing.
