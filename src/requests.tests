@@ -52,3 +52,22 @@ test "a substitution may change just case, unless it repeats the reference or wh
     expect substitute(stored, typed, letters).letters == letters.bytes
   }
 }
+
+test "blank lines and comments hold no edit" { expect parse(each("", " \t", "# note")) is none }
+
+test "a line that isn't a whole edit is refused" {
+  line = each(
+    "delete a:1",
+    "delete a:1 A C",
+    "delete a:0 A",
+    "delete a:1-2 AC",
+    "delete a:72057594037927936 AC",
+    "insert-after a:1 A",
+    "insert-after a:1 A -",
+    "substitute a:1 A A",
+    "substitute a:1 A CC",
+    "swap a:1 A C",
+  )
+
+  expect parse(line) fails Refused { .. }
+}
