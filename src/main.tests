@@ -755,6 +755,17 @@ test "an option is repeated across other arguments, but not by a name that looks
   })
 }
 
+test "--help prints help, whatever follows it" with scenarios {
+  command = each(command_lines)
+  with_sample(() => {
+    help = run_command("{command} --help").stdout
+    expect help.contains("-h, --help")
+    for rest in ["--help", "--unknown", "-l a -l b", "--vcf --vcf", "--sample a"] {
+      expect run_command("{command} --help {rest}") == prints(help)
+    }
+  })
+}
+
 const mark = "\u{feff}"  // A byte-order mark.
 
 test "pack skips a byte-order mark at the start, but not among the letters" with scenarios {
