@@ -116,18 +116,20 @@ fn confirm_all(asked: [Numbered], edit reference: Genome) -> Map<Text, List<Edit
       }
     }
 
-    change = each.request.confirm(edit reference) catch Refused(e) {
+    changes = each.request.confirm(edit reference) catch Refused(e) {
       fail e.on_line(each.line_number)
     }
 
-    confirmed.get_or_insert(each.request.region.sequence, []).push(change)
+    confirmed.get_or_insert(each.request.region.sequence, []).append(changes)
   }
 
   confirmed
 }
 
 spec fn edits_asked(asked: [Numbered], name: Text) -> [Edit] {
-  asked.filter(each => each.request.region.sequence == name).map(each => each.request.edit_asked())
+  asked
+    .filter(each => each.request.region.sequence == name)
+    .flat_map(each => each.request.edits_asked())
 }
 
 spec fn are_all_expected(asked: [Numbered], source: Source) -> Bool {

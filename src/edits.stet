@@ -12,6 +12,17 @@ pub data Edit { span: Span, letters: List<u8> }
     letters.size == 0 or letters.size == span.end - span.start
   }
 
+// Returns the edits that put any number of letters in place of a span.
+pub fn replacing(span: Span, letters: [u8]) -> List<Edit> {
+  require span.size() > 0 or letters.size > 0
+
+  if span.size() == 0 or letters.is_empty() or letters.size == span.size() {
+    [Edit { span, letters }]
+  } else {
+    [Edit { span, letters: [] }, Edit { span: Span { start: span.end, end: span.end }, letters }]
+  }
+}
+
 pub fn Edit.kind(self) -> Kind {
   claim (result is :deletion) == (@letters.size < @span.size())
   claim (result is :insertion) == (@letters.size > @span.size())

@@ -6,7 +6,7 @@
 //   insert-after  chr1:5 ACG TT
 //
 // Each gives a position in the reference, the letters that it expects to start there, and any new
-// letters.
+// letters. A VCF record asks for its edits in much the same way, through `replacement`.
 import io
 import ./alphabet
 import ./edits { Edit }
@@ -14,19 +14,27 @@ import ./failures { Refused }
 import ./genome { Genome, Source }
 import ./places { Region, Span }
 
-// The edit is private, so that the only way to get it is to `confirm` the expected letters.
-pub type Request { pub readonly region: Region, pub readonly expected: List<u8>, change: Edit }
+// Asks to put `letters` in place of `changed`. Those are private, so that the only way to get the
+// edits is to `confirm` the expected letters.
+pub type Request {
+  pub readonly region: Region,
+  pub readonly expected: List<u8>,
+  changed: Span,
+  letters: List<u8>,
+}
   claim 0 < @expected.size == @region.span.size()
-  claim is_anchored(@change.span, @region.span)
+  claim @region.span.start <= @changed.start and @changed.end <= @region.span.end
+  claim @changed.size() > 0 or @letters.size > 0
 
-// An edit replaces exactly the letters that it expects, or inserts right beside them.
+// An edit from a line of text replaces exactly the letters that it expects, or inserts right beside
+// them.
 pub spec fn is_anchored(changed: Span, expected: Span) -> Bool {
   changed == expected
     or (changed.start == changed.end
       and (changed.start == expected.start or changed.start == expected.end))
 }
 
-pub spec fn Request.edit_asked(self) -> Edit { @change }
+pub spec fn Request.edits_asked(self) -> List<Edit> { edits.replacing(@changed, @letters) }
 
 // Whether a sequence has the request's expected letters at its place, in either case.
 pub spec fn Request.matches(self, letters: [u8]) -> Bool {
@@ -36,8 +44,8 @@ pub spec fn Request.matches(self, letters: [u8]) -> Bool {
 
 // Whether the edit would leave a sequence exactly as it is, case included.
 spec fn Request.changes_nothing(self, letters: [u8]) -> Bool {
-  Span { start, end } = @change.span
-  end <= letters.size and letters[start..end] == @change.letters
+  Span { start, end } = @changed
+  end <= letters.size and letters[start..end] == @letters
 }
 
 // Whether a request is what these words say: an action, a place, the old letters and any new ones.
@@ -46,14 +54,18 @@ spec fn Request.is_written_as(self, words: [[u8]]) -> Bool {
   words.size == (if words.first() == "delete" { 3 } else { 4 })
     and places.is_position(words[1], @region.sequence, start)
     and @expected == words[2]
-    and @change.letters == (words.get(3) else [])
-    and @change.span.start == (if words[0] == "insert-after" { end } else { start })
-    and @change.span.end == (if words[0] == "insert-before" { start } else { end })
+    and @letters == (words.get(3) else [])
+    and @changed.start == (if words[0] == "insert-after" { end } else { start })
+    and @changed.end == (if words[0] == "insert-before" { start } else { end })
 }
 
 // Returns none for a blank line or a comment.
 pub fn parse(line: [u8]) -> Request? {
   claim if succeeds and result is some(request) { request.is_written_as(line.word_list()) }
+  claim if succeeds and result is some(request) {
+    is_anchored(request.changed, request.region.span)
+  }
+
   claim if succeeds and result is none {
     line.word_list().size == 0 or line.word_list()[0].starts_with("#")
   }
@@ -72,7 +84,7 @@ pub fn parse(line: [u8]) -> Request? {
   alphabet.check_letters(letters)
   (sequence, start) = places.parse_position(place)
   end = Size.of(start + expected.size) else fail Refused { reason: "{place} is past the end" }
-  span = match action {
+  changed = match action {
     "substitute" | "delete" => Span { start, end }
     "insert-before" => Span { start, end: start }
     "insert-after" => Span { start: end, end }
@@ -83,7 +95,8 @@ pub fn parse(line: [u8]) -> Request? {
   Request {
     region: Region { sequence, span: Span { start, end } },
     expected: expected.bytes,
-    change: Edit { span, letters: letters.bytes },
+    changed,
+    letters: letters.bytes,
   }
 }
 
@@ -99,9 +112,35 @@ fn check_substitution(expected: Str, letters: Str) {
   }
 }
 
-// Returns the edit, if the reference has the expected letters at the request's place, and the edit
-// changes something.
-pub fn Request.confirm(self, edit reference: Genome) -> Edit {
+// Asks for the letters that are expected at `start` to become the wanted ones. Those that the two
+// share at either end, exactly as typed, are expected but not edited.
+pub fn replacement(sequence: Str, start: Size, expected: [u8], wanted: [u8]) -> Request {
+  require expected.size > 0, wanted.size > 0, expected != wanted
+
+  end = Size.of(start + expected.size)
+    else fail Refused { reason: "{sequence}:{start + 1} is past the end" }
+  (before, after) = shared_ends(expected, wanted)
+  Request {
+    region: Region { sequence, span: Span { start, end } },
+    expected,
+    changed: Span { start: start + before, end: end - after },
+    letters: wanted[before..wanted.size - after],
+  }
+}
+
+// Returns how many shared letters to drop from the start and from the end. The first letter goes
+// first, since VCF puts it there only to anchor an insertion or a deletion.
+fn shared_ends(a: [u8], b: [u8]) -> (Size, Size) {
+  require a.size > 0, b.size > 0
+
+  anchor = if a[0] == b[0] { 1 } else { 0 }
+  after = a[anchor..].common_suffix(b[anchor..]).size
+  (a[..a.size - after].common_prefix(b[..b.size - after]).size, after)
+}
+
+// Returns the edits, if the reference has the expected letters at the request's place, and they
+// change something.
+pub fn Request.confirm(self, edit reference: Genome) -> List<Edit> {
   claim never panics
   claim never uses files except [files.read]
   claim every source: Source {
@@ -117,23 +156,18 @@ pub fn Request.confirm(self, edit reference: Genome) -> Edit {
     }
   }
 
-  claim if succeeds {
-    result == @edit_asked() and is_anchored(result.span, @region.span)
-  }
-
+  claim if succeeds { result == @edits_asked() }
   claim if succeeds { reference.sequences.has(@region.sequence) }
 
   @region.check_within(reference.size_of(@region.sequence))
   @compare(reference.letters(@region.sequence, @region.span))
 }
 
-// Returns the edit, given the letters that the reference has in the request's region.
-fn Request.compare(self, found: [u8]) -> Edit {
+// Returns the edits, given the letters that the reference has in the request's region.
+fn Request.compare(self, found: [u8]) -> List<Edit> {
   require found.size == @expected.size
-  claim succeeds
-    == (found.equals_no_case_ascii(@expected)
-      and (@change.span != @region.span or @change.letters != found))
-  claim if succeeds { result == @change }
+  claim succeeds == (found.equals_no_case_ascii(@expected) and @letters != @changed_part(found))
+  claim if succeeds { result == @edits_asked() }
 
   for i, letter in found {
     if letter.lower_ascii() != @expected[i].lower_ascii() {
@@ -144,9 +178,12 @@ fn Request.compare(self, found: [u8]) -> Edit {
     }
   }
 
-  if @change.kind() is :substitution and @change.letters == found {
-    fail Refused { reason: no_change }
-  }
+  if @letters == @changed_part(found) { fail Refused { reason: no_change } }
+  edits.replacing(@changed, @letters)
+}
 
-  @change
+fn Request.changed_part(self, found: [u8]) -> [u8] {
+  require found.size == @expected.size
+
+  found[@changed.start - @region.span.start..@changed.end - @region.span.start]
 }
