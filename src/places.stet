@@ -62,7 +62,7 @@ pub fn parse_position(text: Str) -> (Text, Size) {
   (sequence, index)
 }
 
-fn parse_index(digits: Str) -> Size? {
+pub fn parse_index(digits: Str) -> Size? {
   number = try Size.of(try digits.parse_digits(10))
   Size.of(number - 1)
 }
