@@ -10,6 +10,7 @@ import ./made_up
 import ./new_file
 import ./places { Region, Span }
 import ./requests { Request }
+import ./vcf_input
 
 pub fn make_up(seed: Int, count: Size, size: Size) {
   io.with_stdout(write => made_up.write_fasta(seed, count, size, write))
@@ -64,32 +65,39 @@ fn print_regions(
   }
 }
 
-// Adds edits to a line, which is made if it doesn't exist. It saves all of them or none.
-pub fn add_edits(reference_path: Path, edits_path: Path?, line_path: Path) {
+pub type Format = plain | vcf(vcf_input.Choice)
+
+// Adds edits to a line, which is made if it doesn't exist. It saves all of them or none. Returns
+// how many of a VCF's records were skipped.
+pub fn add_edits(reference_path: Path, edits_path: Path?, format: Format, line_path: Path) -> Size {
   // The line is only changed once all the edits are confirmed, and it gets just those.
   claim never uses files except [files.read, io.update]
   claim before io.update(path, _, _, _) { path == line_path and confirm_all returned _ }
-  claim before confirm_all(asked, _) { last read_requests returned found and found == asked }
+  claim before confirm_all(asked, _) { last read_requests returned found and found.0 == asked }
   claim before updated_line(_, _, _, added) {
     last confirm_all returned confirmed and identical(confirmed, added)
   }
 
   var reference = genome.open(reference_path)
-  added = confirm_all(read_requests(io.reader_or_stdin(edits_path)), edit reference)
+  (asked, skipped_count) = read_requests(io.reader_or_stdin(edits_path), format)
+  added = confirm_all(asked, edit reference)
   io.update(line_path, contents => updated_line(contents, "{line_path}", reference, added))
+  skipped_count
 }
 
 data Numbered { line_number: Int, request: Request }
 
-fn read_requests(take input: io.Reader) -> List<Numbered> {
+fn read_requests(take input: io.Reader, format: Format) -> (List<Numbered>, Size) {
   var asked = List<Numbered>()
+  var vcf = if format is :vcf(choice) { some(vcf_input.Parser.new(choice)) } else { none }
   each_text_line(input, (line_number, text) => {
-    if requests.parse(text) is some(request) { asked.push(Numbered { line_number, request }) }
+    parsed = if edit vcf is some(parser) { parser.read(text) } else { requests.parse(text) }
+    if parsed is some(request) { asked.push(Numbered { line_number, request }) }
   })
 
   // In this order, edits that are close together share the reading of a block.
   asked.sort_by(each => (each.request.region.sequence[..], each.request.region.span.start))
-  asked
+  (asked, if vcf is some(parser) { parser.finish() } else { 0 })
 }
 
 // Returns each sequence's edits, once their expected letters have been found in the reference.

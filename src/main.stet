@@ -4,6 +4,7 @@ import io
 import system
 import ./commands
 import ./failures { Damaged, Refused }
+import ./vcf_input
 
 // Packs crop genomes, and keeps edited plant lines as overlays on them. Positions count from 1.
 type Command =
@@ -16,7 +17,7 @@ type Command =
   // print regions such as chr1:5-8, or everything
   | extract(reference: cli.File, regions: List<Text>, Extract)
   // add edits to a line, which is made if it's new
-  | edit_line(reference: cli.File, edits: cli.FileOrDash, WithLine)
+  | edit_line(reference: cli.File, edits: cli.FileOrDash, EditLine)
   // list a line's edits
   | edits(reference: cli.File, WithLine)
   // convert positions such as chr1:5 from the reference to a line
@@ -53,8 +54,31 @@ data Extract {
   raw: Bool,        // print each region on one line, with no FASTA header
 }
 
+data EditLine {
+  line: cli.File,                   // the line's file
+  vcf: Bool,                        // read the edits as VCF
+  sample: Text?,                    // the VCF's sample to read, if it has several
+  haplotype: vcf_input.Haplotype?,  // take the Nth allele of a mixed GT, counting from 1
+}
+
+// As a `where`, this would keep stet from seeing that `line` is the file that the limits allow.
+fn EditLine.check(self) {
+  if not @vcf and (@sample is not none or @haplotype is not none) {
+    fail cli.invalid("cropgen", "--sample and --haplotype need --vcf")
+  }
+}
+
+fn EditLine.format(self) -> commands.Format {
+  if @vcf {
+    :vcf(vcf_input.Choice { sample: @sample, haplotype: @haplotype })
+  } else {
+    :plain
+  }
+}
+
 Command is cli.Cli { edit_line as "edit" }
 WithLine is cli.Cli { line as "-l --line LINE" }
+EditLine is cli.Cli { line as "-l --line LINE", sample as "--sample NAME" }
 Info is cli.Cli { line as "-l --line LINE" }
 Extract is cli.Cli { line as "-l --line LINE" }
 MakeUp is cli.Cli
@@ -62,10 +86,20 @@ Pack is cli.Cli { out as "-o --out REFERENCE" }
 
 // Reads the command line, in which no option may be given twice.
 fn read_command() -> Command {
-  command = cli.read<Command>("cropgen", reject_repeats: true)
+  command = cli.read<Command>("cropgen", reject_repeats: true) catch e {
+    // Any other repeat is named first too.
+    if e.reason is :missing_option { refuse_repeated_flag() }
+    fail e
+  }
 
-  // `reject_repeats` lets a flag be repeated. A value that looks like an option has to be joined to
-  // its own option's name, so it can't be mistaken for one here.
+  refuse_repeated_flag()
+  if command is :edit_line(_, _, options) { options.check() }
+  command
+}
+
+// `reject_repeats` lets a flag be repeated. A value that looks like an option has to be joined to
+// its own option's name, so it can't be mistaken for one here.
+fn refuse_repeated_flag() {
   var given = Set<Text>()
   for argument in Env.args() {
     if argument == "--" { break }
@@ -75,8 +109,6 @@ fn read_command() -> Command {
 
     if argument.starts_with("--") { given.add(argument) }
   }
-
-  command
 }
 
 fn run(command: Command) {
@@ -87,8 +119,11 @@ fn run(command: Command) {
   match command {
     :make_up(options) => commands.make_up(options.seed, options.sequences, options.size)
     :pack(fasta, options) => commands.pack(fasta.path(), options.out.path())
-    :edit_line(reference, edits, options) =>
-      commands.add_edits(reference.path(), edits.path(), options.line.path())
+    :edit_line(reference, edits, options) => {
+      skipped_count =
+        commands.add_edits(reference.path(), edits.path(), options.format(), options.line.path())
+      report_skipped(skipped_count)
+    }
     :edits(reference, options) => commands.list_edits(reference.path(), options.line.path())
     :info(reference, options) => commands.info(reference.path(), options.line?.path())
     :extract(reference, regions, options) =>
@@ -100,6 +135,11 @@ fn run(command: Command) {
     :touched(reference, bed, options) =>
       commands.touched(reference.path(), options.line.path(), bed.path())
   }
+}
+
+fn report_skipped(count: Size) {
+  noun = if count == 1 { "record" } else { "records" }
+  if count > 0 { io.print_error("cropgen: skipped {count} {noun}") }
 }
 
 fn report(exit_code: u8, message: Str) -> u8 {

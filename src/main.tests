@@ -837,3 +837,110 @@ test "pack refuses a second byte-order mark, part of one, or one after the start
     }
   })
 }
+
+// Runs a test on a machine that also has the reference `crop`.
+fn with_crop(scene: fn()) {
+  with_sample(() => {
+    fasta = ">chr1\nACGTacgtNNnnRYACGTACGT\n>chr2\nGCAAAATTGC\n"
+    expect run_command("pack - -o crop", input: fasta) == CommandResult {}
+    scene()
+  })
+}
+
+fn tabbed(text: Str) -> Text { text.replace(" ", "\t") + "\n" }
+
+const calls = tabbed("""
+  ##fileformat=VCFv4.2
+  #CHROM POS ID REF ALT QUAL FILTER INFO FORMAT tall dwarf
+  chr1 2 . C T,G 60 PASS DP=21 GT:DP 1/1:9 2/2:12
+  chr1 4 rs1 TAC T 60 PASS . GT 0/1 1|1
+  chr1 15 . A C 3 LowQual . GT 0/0 0/1
+  chr1 16 . CGT CA . . . GT 0/0 1
+  chr1 21 . G <DEL> 60 PASS . GT 1/1 ./.
+  chr2 2 . CAA C,CA 60 PASS . GT 1/1 2/2
+  """)
+
+const phased_calls = tabbed("""
+  ##fileformat=VCFv4.2
+  #CHROM POS ID REF ALT QUAL FILTER INFO FORMAT dwarf
+  chr2 8 . T Tgg . PASS . GT 1/1
+  chr2 1 . GC C . PASS . GT 0|1
+  chr2 10 . C A . PASS . GT 1|0
+  """)
+
+// A VCF with no samples, whose records start on line 2.
+fn sites(records: [Str]) -> Text {
+  rows = records.map(record => tabbed("{record} . PASS ."))
+  tabbed("#CHROM POS ID REF ALT QUAL FILTER INFO") + rows.join("")
+}
+
+fn skips(count: Str) -> CommandResult { CommandResult { stderr: "cropgen: skipped {count}\n" } }
+
+// Runs a test on a machine that also has `calls` in the line `dwarf`.
+fn with_dwarf(scene: fn()) {
+  with_crop(() => {
+    write_file("calls", calls)
+    expect run_command("edit crop calls --vcf --sample dwarf -l dwarf") == skips("2 records")
+    scene()
+  })
+}
+
+test "a sample's records become a line's edits" with scenarios {
+  with_dwarf(() => {
+    expect run_command("edits crop -l dwarf") == prints("""
+      substitution of chr1:2\tG
+      deletion of chr1:5-6
+      deletion of chr1:17-18
+      insertion of 1 letter after chr1:18\tA
+      deletion of chr2:3
+
+      """)
+    expect run_command("edit crop - --vcf --haplotype 2 -l dwarf", input: phased_calls)
+      == skips("1 record")
+    expect run_command("extract crop -l dwarf")
+      == prints(">chr1\nAGGTgtNNnnRYACAACGT\n>chr2\nCAAATTggGC\n")
+  })
+}
+
+test "a VCF that's refused leaves the line as it was" with scenarios {
+  (input, reason) = each(
+    (copy phased_calls, "line 4: GT 0|1 is mixed, so pick an allele with --haplotype"),
+    (copy calls, "line 2: there are 2 samples, so pick one with --sample"),
+    (tabbed(""), "there's no #CHROM header"),
+    (sites(["chr1 22 . T A", "chr1 19 . GCG G"]), "line 3: chr1:19 is A in the reference, not G"),
+    (
+      sites(["chr1 22 . T A", "chr1 1 . A *", "#chr1 1 . A C"]),
+      "line 4: there's no sequence named #chr1",
+    ),
+    (sites(["chr2 10 . CA GA"]), "line 2: chr2:11 is past the end: chr2 has 10 letters"),
+  )
+
+  with_dwarf(() => {
+    before = read_file_bytes("dwarf")
+    expect run_command("edit crop - --vcf -l dwarf", input: input) == stops(1, reason)
+    expect read_file_bytes("dwarf") == before
+  })
+}
+
+test "a sample or a haplotype needs --vcf, and a haplotype counts from 1" with scenarios {
+  with_crop(() => {
+    for option in ["--sample dwarf", "--haplotype 1"] {
+      expect run_command("edit crop - {option} -l new")
+        == stops(2, "--sample and --haplotype need --vcf (see --help)")
+    }
+
+    expect run_command("edit crop - --vcf --haplotype 0 -l new", input: phased_calls).exit_code == 2
+    expect read_file_bytes("new") is none
+  })
+}
+
+test "a VCF follows the rules for text files" (endings: [Ending; 3]) with scenarios {
+  input = mark + with_endings(calls, endings)
+  with_dwarf(() => {
+    expect run_slowly("edit crop - --vcf --sample dwarf -l same", input, 2) == skips("2 records")
+    expect read_file_bytes("same") == read_file_bytes("dwarf")
+    write_file("bad", concat([input, [0xff]]))
+    expect run_command("edit crop bad --vcf --sample dwarf -l new")
+      == stops(1, "line 9: the line isn't UTF-8")
+  })
+}
