@@ -81,8 +81,31 @@ pub fn add_edits(reference_path: Path, edits_path: Path?, format: Format, line_p
   var reference = genome.open(reference_path)
   (asked, skipped_count) = read_requests(io.reader_or_stdin(edits_path), format)
   added = confirm_all(asked, edit reference)
-  io.update(line_path, contents => updated_line(contents, "{line_path}", reference, added))
+  io.update(
+    line_path,
+    contents => updated_line(contents, "{line_path}", reference, added),
+  ) catch lines.Clash(clash) {
+    refusal = Refused { reason: clash.reason() }
+    if format is :vcf(_) and line_at_fault(asked, clash) is some(line_number) {
+      fail refusal.on_line(line_number)
+    }
+
+    fail refusal
+  }
+
   skipped_count
+}
+
+// Returns the last line that asks for either edit of an overlap. A record is hard to find without
+// it, since its edits needn't be at its POS.
+fn line_at_fault(asked: [Numbered], clash: lines.Clash) -> Int? {
+  :overlap(a, b) = clash.conflict else return none
+  asked
+    .filter(
+      each => each.request.asks_for(clash.sequence, a) or each.request.asks_for(clash.sequence, b)
+    )
+    .map(each => each.line_number)
+    .max()
 }
 
 data Numbered { line_number: Int, request: Request }

@@ -212,7 +212,7 @@ pub fn Line.with_edits(take self, take added: Map<Text, List<Edit>>) -> Line {
 
     before = @overlay(name)
     @overlays[name] = Overlay(before.reference_size, before.edits + changes) catch conflict {
-      fail Refused { reason: explain(conflict, name) }
+      fail Clash { sequence: name, conflict }
     }
 
     spec done_count += 1
@@ -227,10 +227,13 @@ spec fn Line.has_room(self, name: Text, added: [Edit]) -> Bool {
     and overlay.are_apart(before.edits + added)
 }
 
-fn explain(conflict: overlay.Conflict, name: Str) -> Text {
-  match conflict {
-    :overlap(a, b) => "the {a.describe(name)} overlaps the {b.describe(name)}"
-    :past_end(change) => "the {change.describe(name)} is past the end"
+// Why a sequence can't take its new edits.
+pub data Clash { sequence: Text, conflict: overlay.Conflict }
+
+pub fn Clash.reason(self) -> Text {
+  match @conflict {
+    :overlap(a, b) => "the {a.describe(@sequence)} overlaps the {b.describe(@sequence)}"
+    :past_end(change) => "the {change.describe(@sequence)} is past the end"
   }
 }
 

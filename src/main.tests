@@ -944,3 +944,53 @@ test "a VCF follows the rules for text files" (endings: [Ending; 3]) with scenar
       == stops(1, "line 9: the line isn't UTF-8")
   })
 }
+
+test "a record that overlaps an edit is refused whole, by its line number" with scenarios {
+  (first, second, reason) = each(
+    (
+      "chr2 2 . CAA C",
+      "chr1 2 . CGT C",
+      "line 2: the deletion of chr2:3 overlaps the deletion of chr2:3-4",
+    ),
+    (
+      "chr2 9 . G A",
+      "chr2 7 . TTG T",
+      "line 3: the deletion of chr2:8-9 overlaps the substitution of chr2:9",
+    ),
+    (
+      "chr2 9 . G A",
+      "chr2 9 . G A",
+      "line 3: the substitution of chr2:9 overlaps the substitution of chr2:9",
+    ),
+    (
+      "chr2 9 . G GT",
+      "chr2 9 . G AA",
+      "line 3: the insertion of 1 letter after chr2:9 overlaps the insertion of 2 letters after chr2:9",
+    ),
+  )
+
+  with_dwarf(() => {
+    before = read_file_bytes("dwarf")
+    expect run_command("edit crop - --vcf -l dwarf", input: sites([first, second]))
+      == stops(1, reason)
+    expect read_file_bytes("dwarf") == before
+  })
+}
+
+test "records may share letters that only one of them edits" with scenarios {
+  input = sites(["chr2 7 . TTG T", "chr2 7 . T c", "chr2 7 . T Tn"])
+  with_crop(() => {
+    expect run_command("edit crop - --vcf -l new", input: input) == CommandResult {}
+    expect run_command("extract crop chr2 -l new --raw") == prints("GCAAAAcnC\n")
+  })
+}
+
+test "a VCF is saved whole or not at all, even beside another run" with scenarios {
+  command = "edit crop - --vcf -l dwarf"
+  input = sites(["chr1 21 . GT A", "chr2 9 . G A"])
+  with_dwarf(() => if each(true, false) {
+    check_all_or_nothing(command, input: input, reads: ["edits crop -l dwarf"])
+  } else {
+    check_concurrent(command, command, first_input: input, second_input: sites(["chr1 22 . T TC"]))
+  })
+}

@@ -36,6 +36,10 @@ pub spec fn is_anchored(changed: Span, expected: Span) -> Bool {
 
 pub spec fn Request.edits_asked(self) -> List<Edit> { edits.replacing(@changed, @letters) }
 
+pub fn Request.asks_for(self, sequence: Str, change: Edit) -> Bool {
+  @region.sequence == sequence and edits.replacing(@changed, @letters).has(change)
+}
+
 // Whether a sequence has the request's expected letters at its place, in either case.
 pub spec fn Request.matches(self, letters: [u8]) -> Bool {
   Span { start, end } = @region.span
