@@ -11,6 +11,7 @@ import ./new_file
 import ./places { Region, Span }
 import ./requests { Request }
 import ./vcf_input
+import ./vcf_output
 
 pub fn make_up(seed: Int, count: Size, size: Size) {
   io.with_stdout(write => made_up.write_fasta(seed, count, size, write))
@@ -219,6 +220,15 @@ pub fn list_edits(reference_path: Path, line_path: Path) {
       }
     }
   )
+}
+
+pub fn print_vcf(reference_path: Path, line_path: Path) {
+  var reference = genome.open(reference_path)
+  line = load_line(line_path, reference)
+
+  // Make all of it first, since a VCF that stops early would pass for a whole one.
+  text = vcf_output.encode(line, edit reference)
+  io.with_stdout(write => write(text))
 }
 
 pub type Direction = to_line | to_reference

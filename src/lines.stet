@@ -171,6 +171,15 @@ pub fn Line.read<E>(
   }
 }
 
+// Returns a region's letters all at once.
+pub fn Line.letters(self, edit reference: Genome, region: Region) -> List<u8> {
+  proved require @has_region(reference, region)
+
+  var found = List<u8>(), given = genome.nothing_given()
+  @read(edit reference, region, edit given, piece => found.extend(piece))
+  found
+}
+
 // Returns this line with more edits, which are listed by the name of their sequence.
 pub fn Line.with_edits(take self, take added: Map<Text, List<Edit>>) -> Line {
   // New edits are refused exactly when one doesn't fit, or overlaps another, whether new or old.

@@ -19,7 +19,7 @@ type Command =
   // add edits to a line, which is made if it's new
   | edit_line(reference: cli.File, edits: cli.FileOrDash, EditLine)
   // list a line's edits
-  | edits(reference: cli.File, WithLine)
+  | edits(reference: cli.File, ListEdits)
   // convert positions such as chr1:5 from the reference to a line
   | to_line(reference: cli.File, positions: Positions, WithLine)
   // convert positions from a line to the reference
@@ -54,6 +54,11 @@ data Extract {
   raw: Bool,        // print each region on one line, with no FASTA header
 }
 
+data ListEdits {
+  line: cli.File,  // the line's file
+  vcf: Bool,       // print the edits as VCF
+}
+
 data EditLine {
   line: cli.File,                   // the line's file
   vcf: Bool,                        // read the edits as VCF
@@ -79,6 +84,7 @@ fn EditLine.format(self) -> commands.Format {
 Command is cli.Cli { edit_line as "edit" }
 WithLine is cli.Cli { line as "-l --line LINE" }
 EditLine is cli.Cli { line as "-l --line LINE", sample as "--sample NAME" }
+ListEdits is cli.Cli { line as "-l --line LINE" }
 Info is cli.Cli { line as "-l --line LINE" }
 Extract is cli.Cli { line as "-l --line LINE" }
 MakeUp is cli.Cli
@@ -124,6 +130,8 @@ fn run(command: Command) {
         commands.add_edits(reference.path(), edits.path(), options.format(), options.line.path())
       report_skipped(skipped_count)
     }
+    :edits(reference, options) if options.vcf =>
+      commands.print_vcf(reference.path(), options.line.path())
     :edits(reference, options) => commands.list_edits(reference.path(), options.line.path())
     :info(reference, options) => commands.info(reference.path(), options.line?.path())
     :extract(reference, regions, options) =>

@@ -230,11 +230,14 @@ test "every command refuses a line whose reference has other names or letters" w
     expect run_command("pack - -o other", input: other) == CommandResult {}
     write_file("bed", "chr1 0 8")
     write_file("more", "delete chr1:1 A")
+    write_file("records", sites(["chr1 1 . A C"]))
     for command in [
       "info other",
       "extract other",
       "edit other more",
+      "edit other records --vcf",
       "edits other",
+      "edits other --vcf",
       "to-line other chr1:1",
       "to-reference other chr1:1",
       "touched other bed",
@@ -548,6 +551,7 @@ test "a damaged block stops extract and edit, and no wrong letter gets out" with
     expect run_command("extract ref -l line --raw")
       == CommandResult { ..error, stdout: "ATGTggacnnRYACGTACGTNN\n" }
     expect run_command("edit ref - -l line", input: "delete chr1:1 A\ndelete chr2:1 G") == error
+    expect run_command("edit ref - --vcf -l line", input: sites(["chr2 1 . G A"])) == error
     expect read_file_bytes("line") == before
   })
 }
@@ -992,5 +996,61 @@ test "a VCF is saved whole or not at all, even beside another run" with scenario
     check_all_or_nothing(command, input: input, reads: ["edits crop -l dwarf"])
   } else {
     check_concurrent(command, command, first_input: input, second_input: sites(["chr1 22 . T TC"]))
+  })
+}
+
+// What `edits --vcf` prints for a line of `crop`.
+fn crop_vcf(records: [Str]) -> Text {
+  "##fileformat=VCFv4.2\n##contig=<ID=chr1,length=22>\n##contig=<ID=chr2,length=10>\n"
+    + sites(records)
+}
+
+test "a line's edits are printed as VCF" with scenarios {
+  with_dwarf(() => {
+    expect run_command("edit crop - --vcf --haplotype 2 -l dwarf", input: phased_calls)
+      == skips("1 record")
+    expect run_command("edits crop --vcf -l dwarf") == prints(crop_vcf([
+      "chr1 2 . C G", "chr1 4 . Tac T", "chr1 17 . GT A", "chr2 1 . GCA C", "chr2 8 . T Tgg",
+    ]))
+  })
+}
+
+test "edits side by side make one record, which gains a letter if a side is empty" with scenarios {
+  (edits, record) = each(
+    ("substitute chr2:2 c t\ndelete chr2:3 A\ninsert-after chr2:3 A nn", "chr2 2 . CA tnn"),
+    ("delete chr2:9 G\ndelete chr2:10 C", "chr2 8 . TGC T"),
+    ("insert-after chr2:10 C a", "chr2 10 . C Ca"),
+    ("delete chr2:2 C", "chr2 1 . GC G"),
+    ("insert-before chr2:1 G t", "chr2 1 . G tG"),
+    ("insert-before chr2:1 G t\ninsert-after chr2:1 G a\ndelete chr2:2 C", "chr2 1 . GC tGa"),
+    ("delete chr2:1 GCAAAATTG", "chr2 1 . GCAAAATTGC C"),
+    ("delete chr2:1 GCAAAATTGC\ninsert-after chr2:10 C n", "chr2 1 . GCAAAATTGC n"),
+  )
+
+  with_crop(() => {
+    expect run_command("edit crop - -l line", input: edits) == CommandResult {}
+    expect run_command("edits crop --vcf -l line") == prints(crop_vcf([record]))
+  })
+}
+
+test "edits that cancel out make no record" with scenarios {
+  edits = each("", "delete chr2:2 C\ninsert-before chr2:2 C C")
+  with_crop(() => {
+    expect run_command("edit crop - -l line", input: edits) == CommandResult {}
+    expect run_command("edits crop --vcf -l line") == prints(crop_vcf([]))
+  })
+}
+
+test "no VCF is printed if a sequence has no letters left, or a block is damaged" with scenarios {
+  with_line(() => {
+    var damaged = copy golden_reference
+    damaged[65] ^= 1  // This byte holds chr2's four letters.
+    write_file("bad", damaged)
+    expect run_command("edit ref - -l line", input: "delete chr2:1 GG") == CommandResult {}
+    expect run_command("edits bad --vcf -l line") == stops(3, "bad is damaged near chr2:1")
+
+    expect run_command("edit ref - -l line", input: "delete chr2:3 CC") == CommandResult {}
+    expect run_command("edits ref --vcf -l line")
+      == stops(1, "chr2 has no letters left, which VCF can't express")
   })
 }

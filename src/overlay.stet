@@ -1,5 +1,7 @@
 // The edits that turn one sequence of the reference into that of a line. An overlay knows where
 // each of the line's letters comes from, without reading the reference.
+part stretches
+
 import ./edits { Edit }
 import ./places { Span }
 

@@ -26,6 +26,7 @@ if [ -c /dev/full ]; then
   loses_output touched ref bed -l line
   loses_output info ref
   loses_output edits ref -l line
+  loses_output edits ref --vcf -l line
   loses_output to-line ref chr1:1 -l line
   loses_output to-reference ref chr1:1 -l line
 fi
