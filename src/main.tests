@@ -331,7 +331,35 @@ test "a line matches the model, whatever edits are tried" (steps: List<model.Ste
     }
 
     expect_every_annotation(models)
+    expect_vcf(models)
   })
+}
+
+fn expect_vcf(models: [Model]) {
+  outcome = run_command("edits ref --vcf -l line")
+  if models.first_where(line => line.cells().is_empty()) is some(empty) {
+    expect outcome == stops(1, "{empty.sequence.name} has no letters left, which VCF can't express")
+    return
+  }
+
+  top = "##fileformat=VCFv4.2\n##contig=<ID=s,length=10>\n##contig=<ID=t,length=6>\n"
+  expect outcome == prints(top + sites(models.flat_map(line => line.records())))
+  expect_round_trip("ref")
+}
+
+// The VCF of `line` has no letter in two records, and makes a new line with the same letters.
+fn expect_round_trip(reference: Str) {
+  vcf = run_command("edits {reference} --vcf -l line").stdout
+  expect run_command("edit {reference} - --vcf -l again", input: vcf) == CommandResult {}
+  expect run_command("extract {reference} -l again") == run_command("extract {reference} -l line")
+
+  var ends = Map<Text, Int>()
+  for row in vcf.lines() {
+    [name, position, _, original, ..] = row.split('\t').list() else continue
+    first = position.to_int() else continue
+    expect first >= (ends.get(name) else 1)
+    ends[name] = first + original.size
+  }
 }
 
 fn expect_every_stretch(line: Model) {
@@ -502,6 +530,8 @@ table NamePart | text: Str {
   dash         | "-"
   digit        | "1"
   accent       | "é"
+  header       | "#CHROM"
+  comma        | ","
 }
 
 test "every command reaches a sequence, whatever its name" (first: NamePart, rest: List<NamePart>)
@@ -516,6 +546,7 @@ test "every command reaches a sequence, whatever its name" (first: NamePart, res
     expect run_command("to-line odd -l line -- '{name}:2'") == prints("{name}:2\t-\tdeleted\n")
     expect run_command("to-reference odd -l line -- '{name}:2'")
       == prints("{name}:2\t{name}:3\tunchanged\n")
+    expect_round_trip("odd")
     for gap in ["\t", " "] {
       row = [name[..], "0", "4", "gene"].join(gap)
       expect run_command("touched odd - -l line", input: "#{row}\n{row}")
@@ -873,7 +904,7 @@ const phased_calls = tabbed("""
   """)
 
 // A VCF with no samples, whose records start on line 2.
-fn sites(records: [Str]) -> Text {
+fn sites(records: [Text]) -> Text {
   rows = records.map(record => tabbed("{record} . PASS ."))
   tabbed("#CHROM POS ID REF ALT QUAL FILTER INFO") + rows.join("")
 }
@@ -1000,7 +1031,7 @@ test "a VCF is saved whole or not at all, even beside another run" with scenario
 }
 
 // What `edits --vcf` prints for a line of `crop`.
-fn crop_vcf(records: [Str]) -> Text {
+fn crop_vcf(records: [Text]) -> Text {
   "##fileformat=VCFv4.2\n##contig=<ID=chr1,length=22>\n##contig=<ID=chr2,length=10>\n"
     + sites(records)
 }
@@ -1052,5 +1083,44 @@ test "no VCF is printed if a sequence has no letters left, or a block is damaged
     expect run_command("edit ref - -l line", input: "delete chr2:3 CC") == CommandResult {}
     expect run_command("edits ref --vcf -l line")
       == stops(1, "chr2 has no letters left, which VCF can't express")
+  })
+}
+
+// Every way to edit a short sequence, with few enough letters that edits often look alike.
+fn all_edits(letters: Str) -> List<Text> {
+  var found: List<Text> = [
+    "",
+    "insert-before s:1 {letters} A\n",
+    "insert-before s:1 {letters} aA\n",
+  ]
+  for i, letter in letters.bytes {
+    place = "s:{i + 1} {Char(letter)}"
+    other = if letter == 'A' { "a" } else { "A" }
+    found = found.flat_map(edits => [
+      edits,
+      "{edits}delete {place}\n",
+      "{edits}substitute {place} {other}\n",
+    ])
+    found = found.flat_map(edits => [edits, "{edits}insert-after {place} A\n"])
+  }
+
+  found
+}
+
+test "every line of a short sequence comes back from its VCF" with scenarios {
+  letters = each("AAAA", "AaaA", "aAaA")
+
+  // Each line is a sequence of its own. The one with no letters left has no VCF.
+  var fasta = "", edits = ""
+  for i, line in all_edits(letters) {
+    if line.count("delete") == letters.size and not line.contains("insert") { continue }
+    fasta.add(">s{i}\n{letters}\n")
+    edits.add(line.replace("s:", "s{i}:"))
+  }
+
+  with_sample(() => {
+    expect run_command("pack - -o short", input: fasta) == CommandResult {}
+    expect run_command("edit short - -l line", input: edits) == CommandResult {}
+    expect_round_trip("short")
   })
 }

@@ -126,3 +126,52 @@ pub fn Model.edits_in(self, first_slot: Int, last_slot: Int) -> Text {
 
   found.join(", ")
 }
+
+// What's between two unedited letters, in the reference and in the line.
+data Run { first: Int, before: Text, after: Text }
+
+fn Model.runs(self) -> List<Run> {
+  reference = @sequence.reference
+  var runs = List<Run>(), first = 1, after = ""
+  for cell in @cells() {
+    if cell.status == "unchanged" and cell.origin is some(origin) {
+      runs.push(Run { first, before: reference[first - 1..origin - 1], after })
+      first = origin + 1
+      after = ""
+    } else {
+      after.push(cell.letter)
+    }
+  }
+
+  runs.push(Run { first, before: reference[first - 1..], after })
+  runs
+}
+
+// The first five columns of each VCF record, with spaces between them. The line needs a letter.
+pub fn Model.records(self) -> List<Text> {
+  reference = @sequence.reference
+  var runs = @runs(), records = List<Text>()
+  while not runs.is_empty() {
+    var run = runs.remove(0)
+    if run.before.is_empty() != run.after.is_empty() {
+      run = if run.first > 1 {
+        letter = reference[run.first - 2..run.first - 1]
+        Run { first: run.first - 1, before: letter + run.before, after: letter + run.after }
+      } else {
+        next = runs.remove(0)
+        letter = reference[next.first - 2..next.first - 1]
+        Run {
+          first: 1,
+          before: run.before + letter + next.before,
+          after: run.after + letter + next.after,
+        }
+      }
+    }
+
+    if run.before != run.after {
+      records.push("{@sequence.name} {run.first} . {run.before} {run.after}")
+    }
+  }
+
+  records
+}

@@ -60,6 +60,10 @@ for half in edits[::2], edits[1::2]:
 
 assert run("extract", "ref", "-l", "line", "--raw") == line + "\n"
 
+# Some of these records are longer than a block.
+run("edit", "ref", "-", "--vcf", "-l", "again", text=run("edits", "ref", "--vcf", "-l", "line"))
+assert run("extract", "ref", "-l", "again", "--raw") == line + "\n"
+
 starts = [rng.randrange(len(line) - 1000) for _ in range(2000)]
 regions = [f"chr1:{start + 1}-{start + 1000}" for start in starts]
 stretches = run("extract", "ref", "-l", "line", "--raw", *regions).splitlines()
