@@ -80,18 +80,18 @@ pub fn add_edits(reference_path: Path, edits_path: Path?, format: Format, line_p
   }
 
   var reference = genome.open(reference_path)
-  (asked, skipped_count) = read_requests(io.reader_or_stdin(edits_path), format)
+  var (asked, skipped_count) = read_requests(io.reader_or_stdin(edits_path), format)
   added = confirm_all(asked, edit reference)
+
+  // Only a VCF's overlaps are traced to a line, so otherwise free this memory before the save.
+  if format is :plain { asked = [] }
   io.update(
     line_path,
     contents => updated_line(contents, "{line_path}", reference, added),
   ) catch lines.Clash(clash) {
     refusal = Refused { reason: clash.reason() }
-    if format is :vcf(_) and line_at_fault(asked, clash) is some(line_number) {
-      fail refusal.on_line(line_number)
-    }
-
-    fail refusal
+    line_number = line_at_fault(asked, clash) else fail refusal
+    fail refusal.on_line(line_number)
   }
 
   skipped_count
