@@ -174,6 +174,7 @@ pub fn Line.read<E>(
 // Returns a region's letters all at once.
 pub fn Line.letters(self, edit reference: Genome, region: Region) -> List<u8> {
   proved require @has_region(reference, region)
+  claim identical(reference.sequences, old reference.sequences)
 
   var found = List<u8>(), given = genome.nothing_given()
   @read(edit reference, region, edit given, piece => found.extend(piece))
