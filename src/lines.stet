@@ -175,9 +175,66 @@ pub fn Line.read<E>(
 pub fn Line.letters(self, edit reference: Genome, region: Region) -> List<u8> {
   proved require @has_region(reference, region)
   claim identical(reference.sequences, old reference.sequences)
+  claim every source: Source {
+    if (old reference).has(source) { reference.has(source) }
+  }
 
-  var found = List<u8>(), given = genome.nothing_given()
-  @read(edit reference, region, edit given, piece => found.extend(piece))
+  claim every source: Source {
+    if (old reference).has(source) and source.name == region.sequence {
+      whole = edited(source.letters, @overlays[source.name].edits)
+      if succeeds {
+        region.span.end <= whole.size and result == whole[region.span.start..region.span.end]
+      }
+    }
+  }
+
+  claim every source: Source {
+    if (old reference).has(source) and source.name == region.sequence { never fails Damaged }
+  }
+
+  changes = @overlays[region.sequence]
+  var found = List<u8>()
+  prove every source: Source {
+    if reference.has(source) and source.name == region.sequence {
+      edited(source.letters, changes.edits).size == changes.size
+    }
+  } by {
+    overlay.size_is_exact(changes, source.letters)
+  }
+
+  while found.size < region.span.size() {
+    invariant identical(reference.sequences, old reference.sequences)
+    invariant found.size <= region.span.size()
+    invariant every source: Source {
+      if (old reference).has(source) { reference.has(source) }
+    }
+
+    invariant every source: Source {
+      if (old reference).has(source) and source.name == region.sequence {
+        found
+          == edited(source.letters, changes.edits)[
+            region.span.start..region.span.start + found.size
+          ]
+      }
+    }
+
+    rest = Span { start: region.span.start + found.size, end: region.span.end }
+    piece = match changes.first_piece(rest) {
+      :reference(span) => reference.letters(region.sequence, span)
+      :edited(letters) => copy letters
+    }
+
+    prove every source: Source {
+      if (old reference).has(source) and source.name == region.sequence {
+        piece == edited(source.letters, changes.edits)[rest.start..rest.start + piece.size]
+      }
+    } by {
+      overlay.pieces_are_exact(changes, source.letters, rest)
+    }
+
+    found.append(piece)
+  }
+
   found
 }
 

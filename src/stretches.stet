@@ -12,23 +12,87 @@ pub fn Overlay.stretches(self) -> List<Stretch> {
     every i in 0..j { result[i].in_reference.end <= result[j].in_reference.start }
   }
 
+  // Nothing is edited before a stretch or after the last. If two meet, the second begins with an
+  // unedited letter.
+  claim every i, stretch in result { @follows(stretch, result[..i].last()) }
+  claim @is_unedited(ends(result.last()), (@reference_size, @size))
+
   var found = List<Stretch>(), first: Size = 0
   while first < @edits.size {
     invariant first <= @edits.size and (first == @edits.size or @begins_run(first))
     invariant every stretch in found { @is_filled(stretch) }
+    invariant @is_just_before(ends(found.last()), first)
+    invariant every i, stretch in found { @follows(stretch, found[..i].last()) }
     invariant every stretch in found {
       first == @edits.size or stretch.in_reference.end < @edits[first].span.start
     }
 
     (stretch, next) = @stretch_from(first)
+    prove @is_just_before(starts(stretch, 0), first)
+    prove if stretch.in_reference.start < @edits[first].span.start {
+      @is_just_before(starts(stretch, 1), first)
+    }
+
+    prove @follows(stretch, found.last())
     found.push(stretch)
     first = next
   }
 
+  prove @is_just_before((@reference_size, @size), first)
   found
 }
 
-spec fn Overlay.is_filled(self, stretch: Stretch) -> Bool {
+// A place is a pair of positions, in the reference and in the line.
+pub spec fn starts(stretch: Stretch, offset: Int) -> (Int, Int) {
+  (stretch.in_reference.start + offset, stretch.in_line.start + offset)
+}
+
+pub spec fn ends(stretch: Stretch?) -> (Int, Int) {
+  (stretch?.in_reference.end else 0, stretch?.in_line.end else 0)
+}
+
+// Whether a place is among the unedited letters before edit `i`, or at their edge.
+spec fn Overlay.is_just_before(self, place: (Int, Int), i: Int) -> Bool {
+  0 <= i <= @edits.size
+    and untouched_start(@edits, i) <= place.0 <= untouched_end(@edits, i, @reference_size)
+    and place.1 == place.0 + @shifts[i]
+}
+
+pub spec fn Overlay.is_unedited(self, start: (Int, Int), end: (Int, Int)) -> Bool {
+  start.0 <= end.0
+    and any i in 0..=@edits.size { @is_just_before(start, i) and @is_just_before(end, i) }
+}
+
+pub spec fn Overlay.follows(self, stretch: Stretch, previous: Stretch?) -> Bool {
+  @is_unedited(ends(previous), starts(stretch, 0))
+    and (previous?.in_reference.end != stretch.in_reference.start
+      or @is_unedited(starts(stretch, 0), starts(stretch, 1)))
+}
+
+pub proof fn unedited_is_same(
+  overlay: Overlay,
+  reference: [u8],
+  start: (Int, Int),
+  end: (Int, Int),
+) {
+  require reference.size == overlay.reference_size
+  claim if overlay.is_unedited(start, end) {
+    0 <= start.0 <= end.0 <= reference.size
+      and 0 <= start.1 <= end.1 <= edited(reference, overlay.edits).size
+      and edited(reference, overlay.edits)[start.1..end.1] == reference[start.0..end.0]
+  }
+
+  prove every i in 0..=overlay.edits.size {
+    if start.0 <= end.0 and overlay.is_just_before(start, i) and overlay.is_just_before(end, i) {
+      0 <= start.1 <= end.1 <= edited(reference, overlay.edits).size
+        and edited(reference, overlay.edits)[start.1..end.1] == reference[start.0..end.0]
+    }
+  } by {
+    layout(reference, overlay.edits, overlay.shifts, i)
+  }
+}
+
+pub spec fn Overlay.is_filled(self, stretch: Stretch) -> Bool {
   stretch.in_reference.start < stretch.in_reference.end <= @reference_size
     and stretch.in_line.start < stretch.in_line.end <= @size
 }

@@ -1,7 +1,9 @@
 // Writes a line's edits as VCF with no samples.
+import io
 import ./failures { Refused }
-import ./genome { Genome }
+import ./genome { Genome, Source }
 import ./lines { Line }
+import ./overlay { Overlay, Stretch, edited }
 import ./places { Region, Span }
 import ./vcf_input { fixed_columns }
 
@@ -14,6 +16,35 @@ spec fn Record.end(self) -> Int { @start + @original.size }
 spec fn are_in_order(found: [Record]) -> Bool {
   every j in 0..found.size {
     every i in 0..j { found[i].end() <= found[j].start }
+  }
+}
+
+// What records mean: the sequence that you'd get by putting each ALT in place of its REF.
+spec fn applied(letters: [u8], found: [Record]) -> [u8] {
+  last = found.last() else return letters
+  if last.end() > letters.size { return letters }
+  applied(letters[..last.start], found[..found.size - 1]) + last.alternative + letters[last.end()..]
+}
+
+proof fn applied_to_more(letters: [u8], found: [Record], size: Int, more: Int) {
+  require 0 <= size <= more <= letters.size, every record in found { record.end() <= size }
+  claim applied(letters[..more], found) == applied(letters[..size], found) + letters[size..more]
+}
+
+// Whether REF is exactly what the sequence has there, ALT differs from it, and neither is empty.
+spec fn Record.is_change_to(self, letters: [u8]) -> Bool {
+  @start < @end() <= letters.size
+    and @original == letters[@start..@end()]
+    and @alternative.size > 0
+    and @alternative != @original
+}
+
+// Whether each record that meets an earlier one keeps its first letter.
+spec fn are_anchored(found: [Record]) -> Bool {
+  every j, record in found {
+    every i in 0..j {
+      found[i].end() < record.start or record.original.first() == record.alternative.first()
+    }
   }
 }
 
@@ -47,6 +78,26 @@ fn records(line: Line, edit reference: Genome, name: Str) -> List<Record> {
 
   claim identical(reference.sequences, old reference.sequences)
   claim if succeeds { are_in_order(result) }
+  claim every source: Source {
+    if (old reference).has(source) { reference.has(source) }
+  }
+
+  // Unless the disk fails, it's refused exactly when the sequence has no letters.
+  claim every source: Source {
+    if (old reference).has(source) and source.name == name {
+      has_letters = source.letters.size > 0 and line.overlays[name].size > 0
+      fails io.Error or if has_letters { succeeds } else { fails Refused }
+    }
+  }
+
+  // The records turn the reference's letters into exactly the line's.
+  claim every source: Source {
+    if succeeds and (old reference).has(source) and source.name == name {
+      applied(source.letters, result) == edited(source.letters, line.overlays[name].edits)
+        and are_anchored(result)
+        and every record in result { record.is_change_to(source.letters) }
+    }
+  }
 
   changes = line.overlays[name]
   if changes.size == 0 or changes.reference_size == 0 {
@@ -59,13 +110,101 @@ fn records(line: Line, edit reference: Genome, name: Str) -> List<Record> {
     invariant identical(reference.sequences, old reference.sequences)
     invariant are_in_order(found)
     invariant every record in found { i > 0 and record.end() <= stretches[i - 1].in_reference.end }
+    invariant every source: Source {
+      if (old reference).has(source) { reference.has(source) }
+    }
+
+    invariant every source: Source {
+      if (old reference).has(source) and source.name == name {
+        are_right_until(found, source.letters, changes, overlay.ends(stretches[..i].last()))
+      }
+    }
 
     original = reference.letters(name, stretch.in_reference)
     alternative = line.letters(edit reference, Region { sequence: name, span: stretch.in_line })
-    if alternative != original {
-      found.push(Record { start: stretch.in_reference.start, original, alternative })
+    record = Record { start: stretch.in_reference.start, original, alternative }
+    prove every source: Source {
+      if (old reference).has(source) and source.name == name {
+        are_right_until(with_record(found, record), source.letters, changes, overlay.ends(stretch))
+      }
+    } by {
+      one_more(found, record, source.letters, changes, stretches[..i].last(), stretch)
     }
+
+    if record.alternative != record.original { found.push(record) }
+  }
+
+  prove every source: Source {
+    if (old reference).has(source) and source.name == name {
+      applied(source.letters, found) == edited(source.letters, changes.edits)
+    }
+  } by {
+    overlay.size_is_exact(changes, source.letters)
+    skip_unedited(
+      found,
+      source.letters,
+      changes,
+      overlay.ends(stretches.last()),
+      (changes.reference_size, changes.size),
+    )
   }
 
   found
+}
+
+// Whether the records give the line's letters as far as a place.
+spec fn are_right_until(
+  found: [Record],
+  letters: [u8],
+  changes: Overlay,
+  place: (Int, Int),
+) -> Bool {
+  whole = edited(letters, changes.edits)
+  0 <= place.0 <= letters.size
+    and 0 <= place.1 <= whole.size
+    and applied(letters[..place.0], found) == whole[..place.1]
+    and are_anchored(found)
+    and every record in found { record.is_change_to(letters) and record.end() <= place.0 }
+}
+
+spec fn with_record(found: [Record], record: Record) -> [Record] {
+  if record.alternative == record.original { found } else { found + [record] }
+}
+
+proof fn skip_unedited(
+  found: [Record],
+  letters: [u8],
+  changes: Overlay,
+  start: (Int, Int),
+  end: (Int, Int),
+) {
+  require letters.size == changes.reference_size
+  require are_right_until(found, letters, changes, start), changes.is_unedited(start, end)
+  claim are_right_until(found, letters, changes, end)
+
+  overlay.unedited_is_same(changes, letters, start, end)
+  applied_to_more(letters, found, start.0, end.0)
+}
+
+proof fn one_more(
+  found: [Record],
+  record: Record,
+  letters: [u8],
+  changes: Overlay,
+  previous: Stretch?,
+  stretch: Stretch,
+) {
+  require letters.size == changes.reference_size, changes.is_filled(stretch)
+  require are_right_until(found, letters, changes, overlay.ends(previous)),
+    changes.follows(stretch, previous)
+  require record.start == stretch.in_reference.start
+  require record.original == letters[stretch.in_reference.start..stretch.in_reference.end]
+  require stretch.in_line.end <= edited(letters, changes.edits).size
+  require record.alternative
+    == edited(letters, changes.edits)[stretch.in_line.start..stretch.in_line.end]
+  claim are_right_until(with_record(found, record), letters, changes, overlay.ends(stretch))
+
+  skip_unedited(found, letters, changes, overlay.ends(previous), overlay.starts(stretch, 0))
+  overlay.unedited_is_same(changes, letters, overlay.starts(stretch, 0), overlay.starts(stretch, 1))
+  applied_to_more(letters, found, record.start, record.end())
 }
