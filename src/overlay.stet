@@ -16,7 +16,7 @@ pub type Overlay {
   claim every change in @edits { change.span.end <= @reference_size }
   claim are_shifts(@shifts, @edits) and @size == @reference_size + @shifts[@edits.size]
 
-spec fn is_ordered(changes: [Edit]) -> Bool {
+pub spec fn is_ordered(changes: [Edit]) -> Bool {
   every j in 0..changes.size {
     every i in 0..j { precedes(changes[i].span, changes[j].span) }
   }

@@ -12,6 +12,7 @@ import ./alphabet
 import ./edits { Edit }
 import ./failures { Refused }
 import ./genome { Genome, Source }
+import ./overlay { edited }
 import ./places { Region, Span }
 
 // Asks to put `letters` in place of `changed`. Those are private, so that the only way to get the
@@ -47,7 +48,7 @@ pub spec fn Request.matches(self, letters: [u8]) -> Bool {
 }
 
 // Whether the edit would leave a sequence exactly as it is, case included.
-spec fn Request.changes_nothing(self, letters: [u8]) -> Bool {
+pub spec fn Request.changes_nothing(self, letters: [u8]) -> Bool {
   Span { start, end } = @changed
   end <= letters.size and letters[start..end] == @letters
 }
@@ -120,6 +121,10 @@ fn check_substitution(expected: Str, letters: Str) {
 // share at either end, exactly as typed, are expected but not edited.
 pub fn replacement(sequence: Str, start: Size, expected: [u8], wanted: [u8]) -> Request {
   require expected.size > 0, wanted.size > 0, expected != wanted
+  claim succeeds == (start + expected.size <= 1 << 56)
+  claim if succeeds {
+    result.region.sequence == sequence and result.is_replacement(start, expected, wanted)
+  }
 
   end = Size.of(start + expected.size)
     else fail Refused { reason: "{sequence}:{start + 1} is past the end" }
@@ -132,10 +137,48 @@ pub fn replacement(sequence: Str, start: Size, expected: [u8], wanted: [u8]) -> 
   }
 }
 
+// Whether the request turns the expected letters into the wanted ones, and leaves a shared first
+// letter alone.
+pub spec fn Request.is_replacement(self, start: Int, expected: [u8], wanted: [u8]) -> Bool {
+  @region.span.start == start
+    and @expected == expected
+    and wanted == expected[..@changed.start - start] + @letters + expected[@changed.end - start..]
+    and (expected.first() != wanted.first() or @changed.start > start)
+}
+
+// A replacement's edits put all of the wanted letters in place of the expected ones, whatever
+// edits come before them.
+pub proof fn replacement_is_whole(request: Request, wanted: [u8], letters: [u8], earlier: [Edit]) {
+  spec span = request.region.span
+
+  require request.is_replacement(span.start, request.expected, wanted)
+  require span.end <= letters.size, letters[span.start..span.end] == request.expected
+  require overlay.fit_within(earlier, span.start)
+
+  claim edited(letters, earlier + request.edits_asked())
+    == edited(letters[..span.start], earlier) + wanted + letters[span.end..]
+
+  Span { start, end } = request.changed
+  prove edited(letters[..start], earlier)
+    == edited(letters[..span.start], earlier) + letters[span.start..start]
+  changes = request.edits_asked()
+  if changes is [deletion, insertion] {
+    prove edited(letters[..end], earlier + [deletion]) == edited(letters[..start], earlier)
+    prove earlier + changes == earlier + [deletion] + [insertion]
+  }
+
+  prove edited(letters, earlier + changes)
+    == edited(letters[..start], earlier) + request.letters + letters[end..]
+  prove wanted == letters[span.start..start] + request.letters + letters[end..span.end]
+}
+
 // Returns how many shared letters to drop from the start and from the end. The first letter goes
 // first, since VCF puts it there only to anchor an insertion or a deletion.
 fn shared_ends(a: [u8], b: [u8]) -> (Size, Size) {
   require a.size > 0, b.size > 0
+  claim result.0 + result.1 <= min(a.size, b.size)
+  claim a[..result.0] == b[..result.0] and a[a.size - result.1..] == b[b.size - result.1..]
+  claim if a[0] == b[0] { result.0 > 0 }
 
   anchor = if a[0] == b[0] { 1 } else { 0 }
   after = a[anchor..].common_suffix(b[anchor..]).size

@@ -30,6 +30,14 @@ pub fn Parser.new(choice: Choice) -> Parser { Parser { choice } }
 
 // Reads the file's next line. Returns none if it isn't a record, or is one that's skipped.
 pub fn Parser.read(edit self, line: [u8]) -> Request? {
+  // After the header, a line that isn't blank is refused, gives a request or is counted.
+  claim if succeeds {
+    is_record = old @header is not none and line.utf8() is some(row) and not row.is_blank()
+    @skipped_count == old @skipped_count + Int(is_record and result is none)
+  }
+
+  claim if old @header is not none { @header == old @header }
+
   text = line.utf8() else fail Refused { reason: "the line isn't UTF-8" }
   if text.is_blank() { return none }
 
@@ -77,6 +85,25 @@ fn parse_header(text: Str, sample: Text?) -> Header {
 
 // Returns none if the record is skipped.
 fn parse_record(fields: [Str], header: Header, haplotype: Haplotype?) -> Request? {
+  // A record that passed its filter and has an allele asks for all of it, in place of REF at POS.
+  // Any other is skipped.
+  claim if succeeds {
+    fields is [sequence, position, _, expected, alts, _, filter, ..]
+      and if filter is "PASS" | "." {
+        chosen_alt(alts, fields, header, haplotype) returns chosen
+          and if chosen is some(wanted) {
+            result is some(request)
+              and request.region.sequence == sequence
+              and parsed_int(position) is some(first)
+              and request.is_replacement(first - 1, expected, wanted)
+          } else {
+            result is none
+          }
+      } else {
+        result is none
+      }
+  }
+
   if fields.size != header.column_count {
     fail Refused {
       reason: "expected {header.column_count} tab-separated columns, not {fields.size}",
@@ -87,6 +114,17 @@ fn parse_record(fields: [Str], header: Header, haplotype: Haplotype?) -> Request
     fields else panic("a header has the fixed columns")
   if filter is not "PASS" | "." { return none }
 
+  wanted = try chosen_alt(alts, fields, header, haplotype)
+  start = places.parse_index(position)
+    else fail Refused { reason: "POS {position} isn't a position, counted from 1" }
+  check_allele("REF", expected)
+  check_allele("ALT", wanted)
+  if wanted == expected { fail Refused { reason: "ALT is the same as REF" } }
+  requests.replacement(sequence, start, expected, wanted)
+}
+
+// Returns none if the allele is REF, isn't known, or is the `*` of another record's deletion.
+fn chosen_alt(alts: Str, fields: [Str], header: Header, haplotype: Haplotype?) -> Str? {
   wanted = if header.sample_column is some(column) {
     genotype = find_genotype(fields[format_column], fields[column])
     try numbered_alt(alts, try chosen_allele(genotype, haplotype))
@@ -96,14 +134,7 @@ fn parse_record(fields: [Str], header: Header, haplotype: Haplotype?) -> Request
     alts
   }
 
-  if wanted is "." | "*" { return none }
-
-  start = places.parse_index(position)
-    else fail Refused { reason: "POS {position} isn't a position, counted from 1" }
-  check_allele("REF", expected)
-  check_allele("ALT", wanted)
-  if wanted == expected { fail Refused { reason: "ALT is the same as REF" } }
-  requests.replacement(sequence, start, expected, wanted)
+  if wanted is "." | "*" { none } else { wanted }
 }
 
 fn find_genotype(format: Str, sample: Str) -> Str {

@@ -1,14 +1,16 @@
 // Writes a line's edits as VCF with no samples.
 import io
+import ./edits { Edit }
 import ./failures { Refused }
 import ./genome { Genome, Source }
 import ./lines { Line }
 import ./overlay { Overlay, Stretch, edited }
 import ./places { Region, Span }
+import ./requests { Request }
 import ./vcf_input { fixed_columns }
 
 // The reference has `original` at `start`, where the line has `alternative`. They're REF and ALT.
-data Record { start: Size, original: List<u8>, alternative: List<u8> }
+pub data Record { start: Size, original: List<u8>, alternative: List<u8> }
 
 spec fn Record.end(self) -> Int { @start + @original.size }
 
@@ -207,4 +209,33 @@ proof fn one_more(
   skip_unedited(found, letters, changes, overlay.ends(previous), overlay.starts(stretch, 0))
   overlay.unedited_is_same(changes, letters, overlay.starts(stretch, 0), overlay.starts(stretch, 1))
   applied_to_more(letters, found, record.start, record.end())
+}
+
+spec fn all_edits(asked: [Request]) -> [Edit] { asked.flat_map(request => request.edits_asked()) }
+
+// When such records are read back, each is confirmed, and their edits fit, don't overlap and give
+// the same letters.
+pub proof fn records_read_back(letters: [u8], found: [Record], asked: [Request]) {
+  require are_in_order(found), are_anchored(found), asked.size == found.size
+  require every i, record in found {
+    record.is_change_to(letters)
+      and asked[i].is_replacement(record.start, record.original, record.alternative)
+  }
+
+  claim every request in asked {
+    request.matches(letters) and not request.changes_nothing(letters)
+  }
+
+  claim overlay.fit_within(all_edits(asked), found.last()?.end() else 0)
+  claim overlay.is_ordered(all_edits(asked))
+  claim edited(letters, all_edits(asked)) == applied(letters, found)
+  decreases found.size
+
+  if found.last() is some(last) {
+    count = found.size - 1
+    records_read_back(letters[..last.start], found[..count], asked[..count])
+    earlier = all_edits(asked[..count])
+    prove all_edits(asked) == earlier + asked[count].edits_asked()
+    requests.replacement_is_whole(asked[count], last.alternative, letters, earlier)
+  }
 }
