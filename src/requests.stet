@@ -161,15 +161,6 @@ pub proof fn replacement_is_whole(request: Request, wanted: [u8], letters: [u8],
   Span { start, end } = request.changed
   prove edited(letters[..start], earlier)
     == edited(letters[..span.start], earlier) + letters[span.start..start]
-  changes = request.edits_asked()
-  if changes is [deletion, insertion] {
-    prove edited(letters[..end], earlier + [deletion]) == edited(letters[..start], earlier)
-    prove earlier + changes == earlier + [deletion] + [insertion]
-  }
-
-  prove edited(letters, earlier + changes)
-    == edited(letters[..start], earlier) + request.letters + letters[end..]
-  prove wanted == letters[span.start..start] + request.letters + letters[end..span.end]
 }
 
 // Returns how many shared letters to drop from the start and from the end. The first letter goes

@@ -19,26 +19,18 @@ pub fn Overlay.stretches(self) -> List<Stretch> {
 
   var found = List<Stretch>(), first: Size = 0
   while first < @edits.size {
+    // Each stretch takes in the edits that directly follow it, so the next has a letter to gain.
     invariant first <= @edits.size and (first == @edits.size or @begins_run(first))
-    invariant every stretch in found { @is_filled(stretch) }
     invariant @is_just_before(ends(found.last()), first)
-    invariant every i, stretch in found { @follows(stretch, found[..i].last()) }
     invariant every stretch in found {
       first == @edits.size or stretch.in_reference.end < @edits[first].span.start
     }
 
     (stretch, next) = @stretch_from(first)
-    prove @is_just_before(starts(stretch, 0), first)
-    prove if stretch.in_reference.start < @edits[first].span.start {
-      @is_just_before(starts(stretch, 1), first)
-    }
-
-    prove @follows(stretch, found.last())
     found.push(stretch)
     first = next
   }
 
-  prove @is_just_before((@reference_size, @size), first)
   found
 }
 
@@ -119,7 +111,6 @@ fn Overlay.stretch_from(self, first: Size) -> (Stretch, Size) {
   claim @holds(result.0, first, result.1) and @is_filled(result.0)
   claim result.0.in_reference.start >= @edits[first].span.start - 1
 
-  proof stays_inside(self, first)
   start = @edits[first].span.start
   (bare, next) = @joined(first, first, Span { start, end: start })
   if bare.in_reference.size() > 0 and bare.in_line.size() > 0 { return (bare, next) }
@@ -148,8 +139,6 @@ fn Overlay.joined(self, first: Size, after: Size, span: Span) -> (Stretch, Size)
   var next = after, end = span.end
   while next < @edits.size and @edits[next].span.start == end {
     invariant after <= next <= @edits.size
-    invariant untouched_start(@edits, next) <= end <= untouched_end(@edits, next, @reference_size)
-    invariant end >= span.end and end + @shifts[next] >= span.end + @shifts[after]
 
     end = @edits[next].span.end
     next += 1

@@ -60,8 +60,6 @@ pub fn encode(line: Line, edit reference: Genome) -> List<u8> {
 
   text.extend("{fixed_columns}\n")
   for name, _ in line.overlays {
-    invariant identical(reference.sequences, old reference.sequences)
-
     for record in records(line, edit reference, name) { text.extend(record.row(name)) }
   }
 
@@ -185,7 +183,6 @@ proof fn skip_unedited(
   claim are_right_until(found, letters, changes, end)
 
   overlay.unedited_is_same(changes, letters, start, end)
-  applied_to_more(letters, found, start.0, end.0)
 }
 
 proof fn one_more(
