@@ -15,3 +15,5 @@ test "$("$PROGRAM" extract ref chr4:4300000001-4300000020 -l line --raw)" = "$ne
 test "$("$PROGRAM" to-line ref -l line chr4:4300000010 | cut -f 3)" = deleted
 test "$("$PROGRAM" to-reference ref -l line chr4:4399999990 | cut -f 2)" = chr4:4400000000
 echo "chr4 4300000009 4300000020 gene" | "$PROGRAM" touched ref - -l line | grep -q '^gene'
+"$PROGRAM" edits ref --vcf -l line | "$PROGRAM" edit ref - --vcf -l again
+test "$("$PROGRAM" extract ref chr4:4300000001-4300000020 -l again --raw)" = "$next"
