@@ -68,6 +68,55 @@ more or fewer, delete them and insert after them.
   exactly the expected ones as typed. So where the reference has `c`, both `C c` and `C C` are
   refused, and `c C` makes it a capital.
 
+## VCF
+
+`edit --vcf` reads a VCF in place of an edits file, and `edits --vcf` prints one. With the tour's
+reference:
+
+    $ cat calls.vcf
+    ##fileformat=VCFv4.2
+    #CHROM	POS	ID	REF	ALT	QUAL	FILTER	INFO	FORMAT	tall	early
+    chr1	2	.	C	T,G	60	PASS	.	GT	1/1	2/2
+    chr1	4	.	TAC	T	60	PASS	.	GT	0/0	0|1
+    chr1	15	.	A	C	3	LowQual	.	GT	0/0	1/1
+    chr1	16	.	CGT	CA	60	PASS	.	GT	0/0	1/1
+    $ cropgen edit crop.ref calls.vcf --vcf --sample early --haplotype 2 --line early.line
+    cropgen: skipped 1 record
+    $ cropgen edits crop.ref --vcf --line early.line
+    ##fileformat=VCFv4.2
+    ##contig=<ID=chr1,length=22>
+    #CHROM	POS	ID	REF	ALT	QUAL	FILTER	INFO
+    chr1	2	.	C	G	.	PASS	.
+    chr1	4	.	Tac	T	.	PASS	.
+    chr1	17	.	GT	A	.	PASS	.
+
+**Reading**
+- The file is tab-separated, and needs its `#CHROM` header.
+- `--sample NAME` picks the sample, and is needed if there are several. With no samples, a record's
+  allele is its ALT, and several ALTs are refused.
+- A GT that agrees with itself, such as `1/1` or `1`, gives the allele. A mixed one, such as `0/1` or
+  `./1`, is refused unless `--haplotype N` picks its Nth allele, counting from 1.
+- A record is skipped, with no further checks, if its FILTER is neither `PASS` nor `.`, or its allele
+  is 0, `.` or `*`. Standard error says how many were.
+- All of REF is the expected letters. The chosen ALT has to be DNA letters and differ from REF, so
+  `<DEL>` is refused.
+- The letters that REF and ALT share, exactly as typed, are dropped: one at the start, then all at
+  the end, then all at the start. What's left is an insertion, a deletion, a substitution, or a
+  deletion with an insertion after it.
+- If any record is malformed, doesn't match or overlaps an edit, nothing is saved, and the refusal
+  gives its line number.
+
+**Writing**
+- Edits with no unedited letter between them make one record, with its letters in their stored case.
+- If REF or ALT would be empty, both gain the letter before. At a sequence's start they gain the
+  letter after, and the record takes in any edits that directly follow that letter.
+- Edits that cancel out make no record. A line in which a sequence has no letters left is refused.
+
+A printed VCF reads back into a new line with exactly the same letters. But **its edits may be split
+or placed differently,** so `edits`, `to-line`, `to-reference` and `touched` may answer differently
+for the new line. For example, deleting a letter and inserting another there comes back as a
+substitution. Keep the line's own file if that matters.
+
 ## Files
 
 A reference is a series of blocks of 65,536 letters. Each has its two-bit bases, a run table of
@@ -76,7 +125,8 @@ file has only its edits, a checksum and its reference's fingerprint. The layouts
 src/genome.stet and src/lines.stet.
 
 On one machine, packing took about 3 seconds for each billion letters. From a genome of 17.6 billion
-letters, a short stretch of a line took 10 ms and 13 MB of memory.
+letters, a short stretch of a line took 10 ms and 13 MB of memory. On a billion letters, reading a
+million VCF records took about 2 seconds and 500 MB, and printing them 1 second and 200 MB.
 
 ## What's proved
 
@@ -112,6 +162,21 @@ proved to return. Those that read a reference suppose that its file doesn't chan
   reference has the fingerprint that was saved. That `edit` starts from the line's existing file,
   that it saves those bytes, and that they do load, is only tested.
 
+**VCF**
+- After the header, every line that isn't blank is refused, is counted as skipped, or asks for edits.
+  A record is skipped only if it's filtered or no ALT is chosen. Otherwise its edits turn all of REF
+  into the chosen ALT, at its own sequence and position, and are checked and saved as above. Reading
+  the header, choosing the sample and the ALT, just which shared letters are dropped, and that a
+  well-formed record is accepted are only tested.
+- No two records that are made for a sequence share a letter of the reference, and they go by
+  position. Each has the reference's own letters as REF, and a different ALT, and neither is empty.
+  Putting each ALT in place of its REF gives exactly the line's letters, case included. Unless the
+  disk fails, a sequence is refused exactly when it has no letters. Which edits share a record is
+  only tested.
+- The edits that those records ask for match the reference, don't overlap, and give the same letters
+  again. This is about the records and not their text. Printing them, and that `edit` accepts that
+  text and makes the same line, are only tested.
+
 **Converting positions**
 - Every position that's inside its sequence gets an answer, with no panic and no endless loop, and
   any other is refused. That a well-formed position is read as one is only tested.
@@ -132,6 +197,8 @@ proved to return. Those that read a reference suppose that its file doesn't chan
 - How each command joins the proved parts. All of extraction, conversion and the report of touched
   regions are compared with an independent model, on generated edits of two sequences. test/large.py
   does much the same on 30 million letters.
+- The whole trip through VCF. What's printed is compared with the model, and read back. Thousands of
+  ways to edit four letters are read back too, and test/large_vcf.py tries a million records.
 - Reading FASTA, which is compared with a model too, and splitting the other text files into lines.
   Each is tried with any mix of LF, CR LF and CR, and with a byte-order mark that arrives in pieces.
 - That every command reaches a sequence with an odd name, reports output that it can't write, and
