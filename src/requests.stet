@@ -68,7 +68,10 @@ spec fn Request.is_written_as(self, words: [[u8]]) -> Bool {
 pub fn parse(line: [u8]) -> Request? {
   claim if succeeds and result is some(request) { request.is_written_as(line.word_list()) }
   claim if succeeds and result is some(request) {
-    is_anchored(request.changed, request.region.span)
+    request.edits_asked() is [change]
+      and change.span == request.changed
+      and change.letters == request.letters
+      and is_anchored(change.span, request.region.span)
   }
 
   claim if succeeds and result is none {
