@@ -1021,6 +1021,7 @@ test "records may share letters that only one of them edits" with scenarios {
 }
 
 test "a VCF is saved whole or not at all, even beside another run" with scenarios {
+  set_time_limit(120s)
   command = "edit crop - --vcf -l dwarf"
   input = sites(["chr1 21 . GT A", "chr2 9 . G A"])
   with_dwarf(() => if each(true, false) {
