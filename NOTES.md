@@ -1,7 +1,8 @@
 # Notes
 
 ## Open questions
-- Should a VCF record with more or fewer columns than its header be skipped if its seventh isn't `PASS` or `.`? Here it's refused as malformed, since that column may not be its FILTER.
+- Should two insertions or deletions in one repeat be printed as one record? Both can't be at its left end without breaking rule 10, and moving one across another edit would break rule 9. Here a record stops just after the one before it, so a variant caller may report it elsewhere.
+- Should a record move across a change of case, as in `aaAA`? A variant caller would move it, but the VCF would then give letters in the wrong case, which breaks rule 9. Here `a` and `A` are different letters, so it stops.
 
 ## Rules that must always hold
 1. What I extract is exactly the edited sequence, with its case and its unknown letters. It has my new letters as I typed them, and all others in the reference's own case, however I typed the expected ones.
@@ -15,6 +16,8 @@
 9. The VCF that a line prints is always accepted into a new line, which then has exactly the same letters, case included.
 10. No two printed records share a letter of the reference.
 11. Every record that I give is applied whole or counted as skipped, or else the file is refused and my line stays as it was.
+12. Two lines that have the same letters, and just one insertion or deletion each, print the same VCF.
+13. `edits` without `--vcf`, `to-line`, `to-reference` and `touched` go by the place that I gave, wherever the VCF prints it.
 
 ## Other rules
 - In FASTA, edits, VCF and BED, a line ends at LF, CR LF or a lone CR, and one file may mix them.
@@ -40,9 +43,12 @@
 - If `extract` meets a damaged block, it stops there with exit code 3. What it has printed is right, but incomplete.
 - A VCF's header has the eight standard columns, and then any samples after FORMAT. A `--sample` that it names twice is refused.
 - Blank lines of a VCF aren't records, and aren't counted. Every other line after the header is a record, even if it starts with `#`, as a sequence's name may. A second header is refused, and so is any line that isn't UTF-8.
+- A record with more or fewer columns than its header is refused, even if it looks filtered.
 - The picked sample needs a GT, made of numbers and dots. Only the allele that's chosen has to be among the ALTs, and a chosen ALT of `.` is skipped.
 - `--haplotype` only matters for a mixed GT, which is refused if it has fewer alleles than that.
 - An ALT that differs from REF only in case is a change. But as in an edits file, a substitution is refused if its new letters are exactly the reference's.
 - Records overlap only if their edits do, once the shared letters are dropped. The refusal gives the record's line number, or the later one's if both edits are in the file.
 - Skipped records are only reported once the line is saved.
-- If `edits --vcf` meets a damaged block, it prints nothing.
+- `edits --vcf` prints an insertion or a deletion as far left as its repeat goes, but never on or before a letter of the record before it, as that one is printed. Edits that cancel out make no record, so they don't stop it.
+- Whether a record moves depends only on its REF and ALT, and not on which edits made it.
+- If `edits --vcf` meets a damaged block, even while it follows a repeat, it prints nothing.
