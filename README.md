@@ -91,7 +91,8 @@ reference:
     chr1	17	.	GT	A	.	PASS	.
 
 **Reading**
-- The file is tab-separated, and needs its `#CHROM` header.
+- The file is tab-separated, and needs its `#CHROM` header. A record with more or fewer columns than
+  that is refused, even if it looks filtered.
 - `--sample NAME` picks the sample, and is needed if there are several. With no samples, a record's
   allele is its ALT, and several ALTs are refused.
 - A GT that agrees with itself, such as `1/1` or `1`, gives the allele. A mixed one, such as `0/1` or

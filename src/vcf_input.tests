@@ -66,6 +66,8 @@ test "a malformed record is refused" {
     ("s 5 . A C . . . GT", "expected 10 tab-separated columns, not 9"),
     ("s 5 . A C . . . GT 1 1", "expected 10 tab-separated columns, not 11"),
     ("s 5 A C . PASS DP=3 GT 1", "expected 10 tab-separated columns, not 9"),
+    ("s 5 . A C 3 LowQual . GT", "expected 10 tab-separated columns, not 9"),
+    ("s 5 . A C 3 LowQual . GT 1 1", "expected 10 tab-separated columns, not 11"),
     ("##late", "expected 10 tab-separated columns, not 1"),
     (one_sample, "there's already a #CHROM header"),
     ("s 0 . A C . . . GT 1", "POS 0 isn't a position, counted from 1"),
