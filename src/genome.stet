@@ -276,6 +276,14 @@ pub fn Genome.letters(edit self, name: Str, span: Span) -> List<u8> {
   found
 }
 
+pub fn Genome.letter(edit self, name: Str, at: Size) -> u8 {
+  proved require @sequences.get(name) is some(sequence) and at < sequence.size
+
+  @unpack_block(name, at)
+  unpacked = @unpacked else panic("the block was just read")
+  unpacked.letters[at - unpacked.start]
+}
+
 // Unpacks the block that has the letter `at`, unless it's the one that's kept.
 fn Genome.unpack_block(edit self, name: Str, at: Size) {
   proved require @sequences.get(name) is some(sequence) and at < sequence.size

@@ -128,7 +128,7 @@ pub fn Model.edits_in(self, first_slot: Int, last_slot: Int) -> Text {
 }
 
 // What's between two unedited letters, in the reference and in the line.
-data Run { first: Int, before: Text, after: Text }
+pub data Run { first: Int, before: Text, after: Text }
 
 fn Model.runs(self) -> List<Run> {
   reference = @sequence.reference
@@ -150,7 +150,7 @@ fn Model.runs(self) -> List<Run> {
 // The first five columns of each VCF record, with spaces between them. The line needs a letter.
 pub fn Model.records(self) -> List<Text> {
   reference = @sequence.reference
-  var runs = @runs(), records = List<Text>()
+  var runs = @runs(), records = List<Run>()
   while not runs.is_empty() {
     var run = runs.remove(0)
     if run.before.is_empty() != run.after.is_empty() {
@@ -168,9 +168,33 @@ pub fn Model.records(self) -> List<Text> {
       }
     }
 
-    if run.before != run.after {
-      records.push("{@sequence.name} {run.first} . {run.before} {run.after}")
+    if run.before != run.after { records.push(run) }
+  }
+
+  moved_records(@sequence.name, reference, records)
+}
+
+fn Run.can_step(self) -> Bool {
+  (short, long) = if @before.size == 1 { (@before, @after) } else { (@after, @before) }
+  short.size == 1 and long.starts_with(short) and long.ends_with(short)
+}
+
+// Moves each record left a step at a time, for as long as it shares no letter with the one before.
+pub fn moved_records(name: Str, reference: Str, runs: [Run]) -> List<Text> {
+  var records = List<Text>(), first_free = 1
+  for typed in runs {
+    var run = copy typed
+    while run.can_step() and run.first > first_free {
+      letter = reference[run.first - 2..run.first - 1]
+      run = Run {
+        first: run.first - 1,
+        before: letter + run.before[..run.before.size - 1],
+        after: letter + run.after[..run.after.size - 1],
+      }
     }
+
+    records.push("{name} {run.first} . {run.before} {run.after}")
+    first_free = run.first + run.before.size
   }
 
   records

@@ -6,6 +6,7 @@ import ./genome { Genome, Source }
 import ./lines { Line }
 import ./overlay { Overlay, Stretch, edited }
 import ./places { Region, Span }
+import ./repeats { Pattern }
 import ./requests { Request }
 import ./vcf_input { fixed_columns }
 
@@ -131,7 +132,11 @@ fn records(line: Line, edit reference: Genome, name: Str) -> List<Record> {
       one_more(found, record, source.letters, changes, stretches[..i].last(), stretch)
     }
 
-    if record.alternative != record.original { found.push(record) }
+    if record.alternative != record.original {
+      // A record stops where the one before it ends, so that they share no letter.
+      limit = if found.last() is some(last) { last.start + last.original.size } else { 0 }
+      found.push(record.moved_left(edit reference, name, limit))
+    }
   }
 
   prove every source: Source {
@@ -150,6 +155,32 @@ fn records(line: Line, edit reference: Genome, name: Str) -> List<Record> {
   }
 
   found
+}
+
+// Returns the letters that the record inserts or deletes after its first, if that's all it does.
+fn Record.unit(self) -> [u8]? {
+  if @original[0] != @alternative[0] { return none }
+  if @original.size == 1 { return @alternative[1..] }
+  if @alternative.size == 1 { return @original[1..] }
+  none
+}
+
+// Moves an insertion or a deletion to the left end of its repeat, but not to before `limit`.
+fn Record.moved_left(take self, edit reference: Genome, name: Str, limit: Size) -> Record {
+  unit = @unit() else return self
+  pattern = Pattern { unit, start: @start + 1 }
+  first = pattern.find_start(edit reference, name, limit)
+
+  // It begins with the letter before the repeat, or else with the repeat's own first letter.
+  start = max(first - 1, limit)
+  anchor = if start < first { reference.letter(name, start) } else { pattern.letter(start) }
+  longer =
+    List.filled_by(unit.size + 1, i => if i == 0 { anchor } else { pattern.letter(start + i) })
+  if @original.size == 1 {
+    Record { start, original: [anchor], alternative: longer }
+  } else {
+    Record { start, original: longer, alternative: [anchor] }
+  }
 }
 
 // Whether the records give the line's letters as far as a place.
