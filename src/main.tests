@@ -1227,3 +1227,61 @@ test "a record doesn't move across a letter in the other case" with scenarios {
 
   expect_moved(edits, [record])
 }
+
+// Every text of this size that's made of these letters.
+fn all_texts(letters: Str, size: Int) -> List<Text> {
+  var found: List<Text> = [""]
+  for _ in 0..size {
+    found = found.flat_map(text => letters.char_list().map(letter => "{text}{letter}"))
+  }
+
+  found
+}
+
+// Every way to make one deletion or one short insertion, with the letters that it leaves.
+fn single_edits(letters: Str) -> List<(Text, Text)> {
+  var found = List<(Text, Text)>()
+  for at in 0..letters.size {
+    (before, rest) = (letters[..at], letters[at..])
+    for size in 1..=min(rest.size, letters.size - 1) {
+      found.push(("delete s:{at + 1} {rest[..size]}", before + rest[size..]))
+    }
+
+    for new in [1, 2, 3].flat_map(size => all_texts("Aa", size)) {
+      found.push(("insert-before s:{at + 1} {rest} {new}", before + new + rest))
+      if at == 0 {
+        found.push(("insert-after s:1 {letters} {new}", letters + new))
+      }
+    }
+  }
+
+  found
+}
+
+test "one insertion or deletion prints the same record, wherever it was typed" with scenarios {
+  // Each line is a sequence of its own.
+  var fasta = "", edits = "", outcomes = List<(Text, Text)>()
+  for letters in all_texts("Aa", 5) {
+    for (change, after) in single_edits(letters) {
+      fasta.add(">{outcomes.size}\n{letters}\n")
+      edits.add(change.replace("s:", "{outcomes.size}:") + "\n")
+      outcomes.push((letters, after))
+    }
+  }
+
+  with_sample(() => {
+    expect run_command("pack - -o short", input: fasta) == CommandResult {}
+    expect run_command("edit short - -l line", input: edits) == CommandResult {}
+    vcf = run_command("edits short --vcf -l line").stdout
+    rows = vcf.lines().filter(row => not row.starts_with("#"))
+    expect rows.size == outcomes.size
+
+    var printed = Map<(Text, Text), Text>()
+    for i, row in rows {
+      record = row.trim_prefix("{i}\t")
+      expect printed.get_or_insert(outcomes[i], record) == record
+    }
+
+    expect_round_trip("short")
+  })
+}
