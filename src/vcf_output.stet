@@ -6,7 +6,7 @@ import ./genome { Genome, Source }
 import ./lines { Line }
 import ./overlay { Overlay, Stretch, edited }
 import ./places { Region, Span }
-import ./repeats { Pattern }
+import ./repeats { Pattern, Repeat }
 import ./requests { Request }
 import ./vcf_input { fixed_columns }
 
@@ -105,6 +105,8 @@ fn records(line: Line, edit reference: Genome, name: Str) -> List<Record> {
     fail Refused { reason: "{name} has no letters left, which VCF can't express" }
   }
 
+  // What the last record moved across. It starts where that record ends, so the next stops there.
+  var crossed = Repeat { span: Span { start: 0, end: 0 }, unit_size: 1 }
   var found = List<Record>()
   stretches = changes.stretches()
   for i, stretch in stretches {
@@ -133,9 +135,13 @@ fn records(line: Line, edit reference: Genome, name: Str) -> List<Record> {
     }
 
     if record.alternative != record.original {
-      // A record stops where the one before it ends, so that they share no letter.
-      limit = if found.last() is some(last) { last.start + last.original.size } else { 0 }
-      found.push(record.moved_left(edit reference, name, limit))
+      moved = record.moved_left(edit reference, name, crossed)
+      crossed = Repeat {
+        span: Span { start: moved.start + moved.original.size, end: stretch.in_reference.end },
+        unit_size: moved.unit()?.size else 1,
+      }
+
+      found.push(moved)
     }
   }
 
@@ -165,14 +171,14 @@ fn Record.unit(self) -> [u8]? {
   none
 }
 
-// Moves an insertion or a deletion to the left end of its repeat, but not to before `limit`.
-fn Record.moved_left(take self, edit reference: Genome, name: Str, limit: Size) -> Record {
+// Moves an insertion or a deletion to the left end of its repeat, but not to before `crossed`.
+fn Record.moved_left(take self, edit reference: Genome, name: Str, crossed: Repeat) -> Record {
   unit = @unit() else return self
   pattern = Pattern { unit, start: @start + 1 }
-  first = pattern.find_start(edit reference, name, limit)
+  first = pattern.find_start(edit reference, name, crossed)
 
   // It begins with the letter before the repeat, or else with the repeat's own first letter.
-  start = max(first - 1, limit)
+  start = max(first - 1, crossed.span.start)
   anchor = if start < first { reference.letter(name, start) } else { pattern.letter(start) }
   longer =
     List.filled_by(unit.size + 1, i => if i == 0 { anchor } else { pattern.letter(start + i) })
