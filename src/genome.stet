@@ -278,6 +278,16 @@ pub fn Genome.letters(edit self, name: Str, span: Span) -> List<u8> {
 
 pub fn Genome.letter(edit self, name: Str, at: Size) -> u8 {
   proved require @sequences.get(name) is some(sequence) and at < sequence.size
+  claim identical(@sequences, old @sequences)
+  claim every source: Source {
+    if (old self).has(source) { @has(source) }
+  }
+
+  claim every source: Source {
+    if (old self).has(source) and source.name == name {
+      fails io.Error or (succeeds and result == source.letters[at])
+    }
+  }
 
   @unpack_block(name, at)
   unpacked = @unpacked else panic("the block was just read")

@@ -1,28 +1,124 @@
 // Follows a repeat of the reference back to its start.
-import ./genome { Genome }
+import io
+import ./genome { Genome, Source }
 import ./places { Span }
 
 // A span of the reference in which letters are the same if they're `unit_size` apart.
 pub data Repeat { span: Span, unit_size: Size } where unit_size > 0
 
+pub spec fn Repeat.is_in(self, letters: [u8]) -> Bool {
+  @span.end <= letters.size
+    and every at in @span.start..@span.end - @unit_size { letters[at] == letters[at + @unit_size] }
+}
+
 // A unit that's written end to end in both directions, with one copy beginning at `start`.
 pub data Pattern { unit: List<u8>, start: Size } where unit.size > 0
 
-pub fn Pattern.letter(self, at: Int) -> u8 { @unit[(at - @start).floor_mod(@unit.size)] }
+pub fn Pattern.letter(self, at: Size) -> u8 {
+  claim result == @letter_at(at)
+
+  proof wraps_around(self, at)
+  @unit[(at - @start).floor_mod(@unit.size)]
+}
+
+// What a pattern means: it has its unit at `start`, and letters are the same if they're a unit
+// apart.
+pub spec fn Pattern.letter_at(self, at: Int) -> u8 {
+  decreases if at < @start { @start - at + @unit.size } else { at - @start }
+
+  if at < @start {
+    @letter_at(at + @unit.size)
+  } else if at < @start + @unit.size {
+    @unit[at - @start]
+  } else {
+    @letter_at(at - @unit.size)
+  }
+}
+
+proof fn wraps_around(pattern: Pattern, at: Int) {
+  spec (offset, size) = (at - pattern.start, pattern.unit.size)
+  claim pattern.letter_at(at) == pattern.unit[offset.floor_mod(size)]
+
+  decreases if offset < 0 { size - offset } else { offset }
+
+  if offset < 0 { wraps_around(pattern, at + size) }
+  if offset >= size { wraps_around(pattern, at - size) }
+}
+
+pub spec fn Pattern.matches(self, letters: [u8], start: Int, end: Int) -> Bool {
+  0 <= start and end <= letters.size and every at in start..end { letters[at] == @letter_at(at) }
+}
 
 // Returns where the reference begins to match the pattern, looking back from the pattern's start as
 // far as the start of a repeat that's already known.
 pub fn Pattern.find_start(self, edit reference: Genome, name: Str, known: Repeat) -> Size {
   proved require known.span.end <= @start, reference.has_span(name, Span { start: 0, end: @start })
+  claim identical(reference.sequences, old reference.sequences)
+  claim if succeeds { known.span.start <= result <= @start }
+  claim every source: Source {
+    if (old reference).has(source) { reference.has(source) }
+  }
+
+  claim every source: Source {
+    if (old reference).has(source) and source.name == name { fails io.Error or succeeds }
+  }
+
+  claim every source: Source {
+    if succeeds
+        and (old reference).has(source)
+        and source.name == name
+        and known.is_in(source.letters) {
+      @matches(source.letters, result, @start)
+        and (result == known.span.start or source.letters[result - 1] != @letter_at(result - 1))
+    }
+  }
 
   // A pattern that matches the known repeat for the size of both units matches all of it. Without
   // this, each of a million records in one long repeat would read the same letters again.
   enough = max(known.span.end - known.unit_size - @unit.size, known.span.start)
   var first = @start
   while first > enough {
+    invariant identical(reference.sequences, old reference.sequences)
+    invariant enough <= first <= @start
+    invariant every source: Source {
+      if (old reference).has(source) { reference.has(source) }
+    }
+
+    invariant every source: Source {
+      if (old reference).has(source) and source.name == name {
+        @matches(source.letters, first, @start)
+      }
+    }
+
     if reference.letter(name, first - 1) != @letter(first - 1) { return first }
     first -= 1
   }
 
+  prove every source: Source {
+    if (old reference).has(source) and source.name == name and known.is_in(source.letters) {
+      @matches(source.letters, known.span.start, @start)
+    }
+  } by {
+    matches_all(self, source.letters, known, first)
+  }
+
   known.span.start
+}
+
+proof fn matches_all(pattern: Pattern, letters: [u8], known: Repeat, first: Int) {
+  require known.is_in(letters), known.span.start <= first, known.span.end <= pattern.start
+  require first <= max(known.span.end - known.unit_size - pattern.unit.size, known.span.start)
+  require pattern.matches(letters, first, pattern.start)
+  claim pattern.matches(letters, known.span.start, pattern.start)
+  decreases first
+
+  if first > known.span.start {
+    // Each way round the square with the two units as its sides leads to the same letter.
+    (at, a, b) = (first - 1, known.unit_size, pattern.unit.size)
+    prove letters[at] == letters[at + a]
+    prove letters[at + a] == letters[at + a + b]
+    prove letters[at + b] == letters[at + a + b]
+    prove letters[at + b] == pattern.letter_at(at)
+    matches_all(pattern, letters, known, at)
+  }
 }

@@ -51,6 +51,23 @@ spec fn are_anchored(found: [Record]) -> Bool {
   }
 }
 
+// Whether one of REF and ALT is a single letter, and the other begins with it.
+spec fn Record.is_indel(self) -> Bool {
+  min(@original.size, @alternative.size) == 1 and @original[0] == @alternative[0]
+}
+
+// Whether the record could move a step left, and still not start before `limit`.
+spec fn Record.can_move(self, limit: Int) -> Bool {
+  @is_indel() and @original.last() == @alternative.last() and @start > limit
+}
+
+spec fn end_of(found: [Record]) -> Int { found.last()?.end() else 0 }
+
+// Whether each record is as far left as it goes without sharing a letter with the one before.
+spec fn are_leftmost(found: [Record]) -> Bool {
+  every i, record in found { not record.can_move(end_of(found[..i])) }
+}
+
 pub fn encode(line: Line, edit reference: Genome) -> List<u8> {
   proved require line.is_line_of(reference)
 
@@ -79,6 +96,10 @@ fn records(line: Line, edit reference: Genome, name: Str) -> List<Record> {
 
   claim identical(reference.sequences, old reference.sequences)
   claim if succeeds { are_in_order(result) }
+  claim every source: Source {
+    if succeeds and (old reference).has(source) and source.name == name { are_leftmost(result) }
+  }
+
   claim every source: Source {
     if (old reference).has(source) { reference.has(source) }
   }
@@ -112,6 +133,8 @@ fn records(line: Line, edit reference: Genome, name: Str) -> List<Record> {
   for i, stretch in stretches {
     invariant identical(reference.sequences, old reference.sequences)
     invariant are_in_order(found)
+    invariant crossed.span.start == end_of(found)
+    invariant crossed.span.end <= overlay.ends(stretches[..i].last()).0
     invariant every record in found { i > 0 and record.end() <= stretches[i - 1].in_reference.end }
     invariant every source: Source {
       if (old reference).has(source) { reference.has(source) }
@@ -120,6 +143,8 @@ fn records(line: Line, edit reference: Genome, name: Str) -> List<Record> {
     invariant every source: Source {
       if (old reference).has(source) and source.name == name {
         are_right_until(found, source.letters, changes, overlay.ends(stretches[..i].last()))
+          and are_leftmost(found)
+          and crossed.is_in(source.letters)
       }
     }
 
@@ -135,7 +160,16 @@ fn records(line: Line, edit reference: Genome, name: Str) -> List<Record> {
     }
 
     if record.alternative != record.original {
+      spec typed = record
       moved = record.moved_left(edit reference, name, crossed)
+      prove every source: Source {
+        if (old reference).has(source) and source.name == name {
+          are_right_until(found + [moved], source.letters, changes, overlay.ends(stretch))
+        }
+      } by {
+        move_last(found, typed, moved, source.letters, changes, overlay.ends(stretch))
+      }
+
       crossed = Repeat {
         span: Span { start: moved.start + moved.original.size, end: stretch.in_reference.end },
         unit_size: moved.unit()?.size else 1,
@@ -173,6 +207,39 @@ fn Record.unit(self) -> [u8]? {
 
 // Moves an insertion or a deletion to the left end of its repeat, but not to before `crossed`.
 fn Record.moved_left(take self, edit reference: Genome, name: Str, crossed: Repeat) -> Record {
+  proved require @original.size > 0, @alternative.size > 0, @original != @alternative
+  proved require crossed.span.end <= @start
+  proved require reference.sequences.get(name) is some(sequence) and @end() <= sequence.size
+  claim identical(reference.sequences, old reference.sequences)
+  claim every source: Source {
+    if (old reference).has(source) { reference.has(source) }
+  }
+
+  claim every source: Source {
+    if (old reference).has(source) and source.name == name { fails io.Error or succeeds }
+  }
+
+  claim if succeeds {
+    crossed.span.start <= result.start <= @start
+      and result.original.size == @original.size
+      and result.alternative.size == @alternative.size
+      and (@is_indel() or result == self)
+  }
+
+  claim every source: Source {
+    if succeeds
+        and (old reference).has(source)
+        and source.name == name
+        and crossed.is_in(source.letters)
+        and @is_change_to(source.letters) {
+      result.is_moved_from(self, source.letters)
+        and not result.can_move(crossed.span.start)
+        and every at in result.end()..@end() - @unit_size() {
+          source.letters[at] == source.letters[at + @unit_size()]
+        }
+    }
+  }
+
   unit = @unit() else return self
   pattern = Pattern { unit, start: @start + 1 }
   first = pattern.find_start(edit reference, name, crossed)
@@ -187,6 +254,34 @@ fn Record.moved_left(take self, edit reference: Genome, name: Str, crossed: Repe
   } else {
     Record { start, original: longer, alternative: [anchor] }
   }
+}
+
+spec fn Record.unit_size(self) -> Int { max(@original.size, @alternative.size) - 1 }
+
+// Whether the record makes the same change as one that's no further left.
+spec fn Record.is_moved_from(self, other: Record, letters: [u8]) -> Bool {
+  @is_change_to(letters)
+    and other.is_change_to(letters)
+    and @start <= other.start
+    and @end() <= other.end()
+    and @alternative + letters[@end()..other.end()]
+      == letters[@start..other.start] + other.alternative
+    and (self == other or @is_indel())
+}
+
+proof fn move_last(
+  found: [Record],
+  record: Record,
+  moved: Record,
+  letters: [u8],
+  changes: Overlay,
+  place: (Int, Int),
+) {
+  require are_right_until(found + [record], letters, changes, place)
+  require moved.is_moved_from(record, letters), every each in found { each.end() <= moved.start }
+  claim are_right_until(found + [moved], letters, changes, place)
+
+  applied_to_more(letters, found, moved.start, record.start)
 }
 
 // Whether the records give the line's letters as far as a place.
