@@ -17,11 +17,16 @@ pub fn Overlay.stretches(self) -> List<Stretch> {
   claim every i, stretch in result { @follows(stretch, result[..i].last()) }
   claim @is_unedited(ends(result.last()), (@reference_size, @size))
 
+  claim result.size <= @edits.size
+  claim if @is_one_indel() { result is [stretch] and @is_indel_stretch(stretch) }
+
   var found = List<Stretch>(), first: Size = 0
   while first < @edits.size {
     // Each stretch takes in the edits that directly follow it, so the next has a letter to gain.
     invariant first <= @edits.size and (first == @edits.size or @begins_run(first))
     invariant @is_just_before(ends(found.last()), first)
+    invariant found.size <= first
+    invariant if @is_one_indel() and first > 0 { found is [stretch] and @is_indel_stretch(stretch) }
     invariant every stretch in found {
       first == @edits.size or stretch.in_reference.end < @edits[first].span.start
     }
@@ -89,6 +94,16 @@ pub spec fn Overlay.is_filled(self, stretch: Stretch) -> Bool {
     and stretch.in_line.start < stretch.in_line.end <= @size
 }
 
+// Whether the only edit is an insertion or a deletion.
+pub spec fn Overlay.is_one_indel(self) -> Bool { @edits is [change] and change.growth() != 0 }
+
+// Whether one side is a single letter, which is the first of both unless it starts the sequence.
+pub spec fn Overlay.is_indel_stretch(self, stretch: Stretch) -> Bool {
+  stretch.in_reference.size() != stretch.in_line.size()
+    and min(stretch.in_reference.size(), stretch.in_line.size()) == 1
+    and (stretch.in_reference.start == 0 or @is_unedited(starts(stretch, 0), starts(stretch, 1)))
+}
+
 spec fn Overlay.begins_run(self, i: Int) -> Bool {
   i == 0 or @edits[i - 1].span.end < @edits[i].span.start
 }
@@ -110,6 +125,7 @@ fn Overlay.stretch_from(self, first: Size) -> (Stretch, Size) {
   proved require @begins_run(first)
   claim @holds(result.0, first, result.1) and @is_filled(result.0)
   claim result.0.in_reference.start >= @edits[first].span.start - 1
+  claim if @is_one_indel() { @is_indel_stretch(result.0) }
 
   start = @edits[first].span.start
   (bare, next) = @joined(first, first, Span { start, end: start })

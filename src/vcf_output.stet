@@ -68,6 +68,12 @@ spec fn are_leftmost(found: [Record]) -> Bool {
   every i, record in found { not record.can_move(end_of(found[..i])) }
 }
 
+// Whether one side is a single letter, and the record is at the very left of its repeat.
+spec fn Record.is_at_left_end(self) -> Bool {
+  min(@original.size, @alternative.size) == 1
+    and (@start == 0 or @original.last() != @alternative.last())
+}
+
 pub fn encode(line: Line, edit reference: Genome) -> List<u8> {
   proved require line.is_line_of(reference)
 
@@ -121,6 +127,17 @@ fn records(line: Line, edit reference: Genome, name: Str) -> List<Record> {
     }
   }
 
+  // A sequence with no edits has no record, and one insertion or deletion goes all the way left.
+  claim if succeeds { result.size <= line.overlays[name].edits.size }
+  claim every source: Source {
+    if succeeds
+        and (old reference).has(source)
+        and source.name == name
+        and line.overlays[name].is_one_indel() {
+      result is [record] and record.is_at_left_end()
+    }
+  }
+
   changes = line.overlays[name]
   if changes.size == 0 or changes.reference_size == 0 {
     fail Refused { reason: "{name} has no letters left, which VCF can't express" }
@@ -132,7 +149,7 @@ fn records(line: Line, edit reference: Genome, name: Str) -> List<Record> {
   stretches = changes.stretches()
   for i, stretch in stretches {
     invariant identical(reference.sequences, old reference.sequences)
-    invariant are_in_order(found)
+    invariant are_in_order(found) and found.size <= i
     invariant crossed.span.start == end_of(found)
     invariant crossed.span.end <= overlay.ends(stretches[..i].last()).0
     invariant every record in found { i > 0 and record.end() <= stretches[i - 1].in_reference.end }
@@ -145,6 +162,9 @@ fn records(line: Line, edit reference: Genome, name: Str) -> List<Record> {
         are_right_until(found, source.letters, changes, overlay.ends(stretches[..i].last()))
           and are_leftmost(found)
           and crossed.is_in(source.letters)
+          and (i == 0
+            or not changes.is_one_indel()
+            or (found is [record] and record.is_at_left_end()))
       }
     }
 
@@ -154,6 +174,7 @@ fn records(line: Line, edit reference: Genome, name: Str) -> List<Record> {
     prove every source: Source {
       if (old reference).has(source) and source.name == name {
         are_right_until(with_record(found, record), source.letters, changes, overlay.ends(stretch))
+          and (not changes.is_one_indel() or record.start == 0 or record.is_indel())
       }
     } by {
       one_more(found, record, source.letters, changes, stretches[..i].last(), stretch)
@@ -334,6 +355,7 @@ proof fn one_more(
   require record.alternative
     == edited(letters, changes.edits)[stretch.in_line.start..stretch.in_line.end]
   claim are_right_until(with_record(found, record), letters, changes, overlay.ends(stretch))
+  claim if changes.is_indel_stretch(stretch) { record.start == 0 or record.is_indel() }
 
   skip_unedited(found, letters, changes, overlay.ends(previous), overlay.starts(stretch, 0))
   overlay.unedited_is_same(changes, letters, overlay.starts(stretch, 0), overlay.starts(stretch, 1))
@@ -367,4 +389,18 @@ pub proof fn records_read_back(letters: [u8], found: [Record], asked: [Request])
     prove all_edits(asked) == earlier + asked[count].edits_asked()
     requests.replacement_is_whole(asked[count], last.alternative, letters, earlier)
   }
+}
+
+// Only one such record gives the same letters. So two lines that have those letters, and just one
+// insertion or deletion each, have the same record.
+pub proof fn one_indel_has_one_record(letters: [u8], a: Record, b: Record) {
+  require a.is_change_to(letters), a.is_at_left_end(), b.is_change_to(letters), b.is_at_left_end()
+  require applied(letters, [a]) == applied(letters, [b])
+  claim a == b
+
+  spec whole = applied(letters, [a])
+  prove whole == letters[..a.start] + a.alternative + letters[a.end()..]
+  prove whole == letters[..b.start] + b.alternative + letters[b.end()..]
+  prove whole[a.start + a.alternative.size - 1] == a.alternative.last()
+  prove whole[b.start + b.alternative.size - 1] == b.alternative.last()
 }
