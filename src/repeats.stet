@@ -113,11 +113,12 @@ proof fn matches_all(pattern: Pattern, letters: [u8], known: Repeat, first: Int)
   decreases first
 
   if first > known.span.start {
-    // Each way round the square with the two units as its sides leads to the same letter.
+    // The letter is the same as the one that's `b` later, which is known to match. The repeat shows
+    // that by steps of `a`, and the pattern by a step of `b` between them.
     (at, a, b) = (first - 1, known.unit_size, pattern.unit.size)
     prove letters[at] == letters[at + a]
     prove letters[at + a] == letters[at + a + b]
-    prove letters[at + b] == letters[at + a + b]
+    prove letters[at + a + b] == letters[at + b]
     prove letters[at + b] == pattern.letter_at(at)
     matches_all(pattern, letters, known, at)
   }

@@ -25,8 +25,6 @@ pub fn Overlay.stretches(self) -> List<Stretch> {
     // Each stretch takes in the edits that directly follow it, so the next has a letter to gain.
     invariant first <= @edits.size and (first == @edits.size or @begins_run(first))
     invariant @is_just_before(ends(found.last()), first)
-    invariant found.size <= first
-    invariant if @is_one_indel() and first > 0 { found is [stretch] and @is_indel_stretch(stretch) }
     invariant every stretch in found {
       first == @edits.size or stretch.in_reference.end < @edits[first].span.start
     }

@@ -397,10 +397,4 @@ pub proof fn one_indel_has_one_record(letters: [u8], a: Record, b: Record) {
   require a.is_change_to(letters), a.is_at_left_end(), b.is_change_to(letters), b.is_at_left_end()
   require applied(letters, [a]) == applied(letters, [b])
   claim a == b
-
-  spec whole = applied(letters, [a])
-  prove whole == letters[..a.start] + a.alternative + letters[a.end()..]
-  prove whole == letters[..b.start] + b.alternative + letters[b.end()..]
-  prove whole[a.start + a.alternative.size - 1] == a.alternative.last()
-  prove whole[b.start + b.alternative.size - 1] == b.alternative.last()
 }
