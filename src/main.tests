@@ -1285,3 +1285,16 @@ test "one insertion or deletion prints the same record, wherever it was typed" w
     expect_round_trip("short")
   })
 }
+
+test "no VCF is printed if a record would move into a damaged block" with scenarios {
+  with_sample(() => {
+    expect run_command("pack - -o long", input: ">s\n{"A".repeat(70_000)}\n") == CommandResult {}
+    expect run_command("edit long - -l line", input: "delete s:70000 A") == CommandResult {}
+    expect run_command("edits long --vcf -l line").stdout.ends_with(sites(["s 1 . AA A"]))
+
+    var damaged = read_file_bytes("long") else panic("it was just packed")
+    damaged[100] ^= 1  // This byte is in the first of two blocks, and the edit is in the second.
+    write_file("bad", damaged)
+    expect run_command("edits bad --vcf -l line") == stops(3, "bad is damaged near s:65536")
+  })
+}
