@@ -112,6 +112,20 @@ reference:
 - If REF or ALT would be empty, both gain the letter before. At a sequence's start they gain the
   letter after, and the record takes in any edits that directly follow that letter.
 - Edits that cancel out make no record. A line in which a sequence has no letters left is refused.
+- An insertion or a deletion is printed at the left end of its repeat, as variant callers report it.
+  That's a record in which one of REF and ALT is a single letter, and the other begins with it. A
+  repeat's unit may have any size, so inserted letters may come out rotated.
+- It stops early just after the record before it, so that the two share no letter. It also stops at
+  a letter in the other case, so that the VCF keeps the line's case.
+
+Here the last A of four is deleted. Only the VCF moves it:
+
+    $ printf '>chr1\nGCAAAAT\n' | cropgen pack - -o repeat.ref
+    $ echo 'delete chr1:6 A' | cropgen edit repeat.ref - --line short.line
+    $ cropgen edits repeat.ref --vcf --line short.line | tail -n 1
+    chr1	2	.	CA	C	.	PASS	.
+    $ cropgen edits repeat.ref --line short.line
+    deletion of chr1:6
 
 A printed VCF reads back into a new line with exactly the same letters. But **its edits may be split
 or placed differently,** so `edits`, `to-line`, `to-reference` and `touched` may answer differently
@@ -127,7 +141,9 @@ src/genome.stet and src/lines.stet.
 
 On one machine, packing took about 3 seconds for each billion letters. From a genome of 17.6 billion
 letters, a short stretch of a line took 10 ms and 13 MB of memory. On a billion letters, reading a
-million VCF records took about 2 seconds and 500 MB, and printing them 1 second and 200 MB.
+million VCF records took about 2 seconds and 500 MB, and printing them 1 second and 200 MB. A
+million records in repeats of 60 million letters took 2 seconds to print, and moving one record
+across a billion letters took 6.
 
 ## What's proved
 
@@ -174,6 +190,10 @@ proved to return. Those that read a reference suppose that its file doesn't chan
   Putting each ALT in place of its REF gives exactly the line's letters, case included. Unless the
   disk fails, a sequence is refused exactly when it has no letters. Which edits share a record is
   only tested.
+- No insertion or deletion among them could move another step left without sharing a letter with the
+  record before it. Moving keeps the sizes of REF and ALT, and leaves any other record as it is.
+- A sequence with no edits has no record. If two lines have the same letters in a sequence, and just
+  one insertion or deletion each there, they have the same record.
 - The edits that those records ask for match the reference, don't overlap, and give the same letters
   again. This is about the records and not their text. Printing them, and that `edit` accepts that
   text and makes the same line, are only tested.
@@ -200,6 +220,8 @@ proved to return. Those that read a reference suppose that its file doesn't chan
   does much the same on 30 million letters.
 - The whole trip through VCF. What's printed is compared with the model, and read back. Thousands of
   ways to edit four letters are read back too, and test/large_vcf.py tries a million records.
+- That moving records is quick. test/large_repeats.py moves a million, by millions of letters each.
+- That a record which meets a damaged block as it moves prints nothing.
 - Reading FASTA, which is compared with a model too, and splitting the other text files into lines.
   Each is tried with any mix of LF, CR LF and CR, and with a byte-order mark that arrives in pieces.
 - That every command reaches a sequence with an odd name, reports output that it can't write, and
