@@ -147,69 +147,78 @@ across a billion letters took 6.
 
 ## What's proved
 
-A proof covers every input on which the code returns, and the parts below say where it's also
-proved to return. Those that read a reference suppose that its file doesn't change meanwhile.
+Each rule holds for every input on which its code finishes. That it does finish, with no crash, is
+proved only where that's said. The rules suppose that the reference's file isn't damaged, and doesn't
+change while it's read.
+
+The proofs stop short of the text files and the output. That every line of a text file is handed to
+the proved code, and that its answers are printed as they are, is only tested.
 
 **Extracting**
-- A file that the packer writes holds each sequence's letters, with their case and unknown letters,
-  where opening the file finds them. This covers the names and letters that the packer is handed.
-  That it's handed all of the FASTA's, and that packing and opening succeed, is only tested.
+- Packing keeps every name and letter that it's handed, with case and unknown letters, and opening
+  the packed file finds them again. Reading the FASTA, saving the file, and that packing and opening
+  succeed are only tested.
 - Reading a stretch of such a reference, or of a line on it, gives exactly those letters of the
-  edited sequence, however many blocks and edits it crosses. It never panics, never calls a whole
-  block damaged, and gets further at each step. If the disk or the output fails, what it has given
-  is right but incomplete.
+  edited sequence, however many blocks and edits it crosses. It never crashes, gets further at each
+  step, and never reports a good block as damaged. If the disk or the output fails, the letters so
+  far are right.
 - A region that's accepted is the one that was typed, counted from 1, and is inside the line.
   That every valid region is accepted is only tested.
-- The proof stops where letters are handed to the output. It sees those that go through
-  `genome.give`, so a read has to use that. Headers and line breaks are only tested.
 
 **Editing**
-- An edit that's read from a line of text has that line's sequence, place and letters. It replaces
-  exactly the letters that it expects, or inserts on the side of them that it names. That a
+- An edit that's read from an edits file has the sequence, place and letters that were typed. It
+  replaces exactly the letters that it expects, or inserts on the side of them that it names. That a
   well-formed edit is accepted is only tested, and so is refusing one that's misspelled, or a
   substitution that repeats its expected letters.
-- Once it's read, and unless the disk fails, an edit is refused exactly when the reference doesn't
-  have its expected letters at that place, in either case, or it would put back the very letters
-  that are there. The line's file isn't touched until every edit has passed that check. Which
-  position and letters a refusal names is only tested.
+- Checking an edit refuses it exactly when the reference doesn't have its expected letters at that
+  place, ignoring case, or it would put back the very letters that are there. A failing disk can stop
+  the check too. Which position and letters a refusal names is only tested.
 - New edits are then refused exactly when one is outside its sequence or overlaps another, new or
-  old. To overlap is to share a letter or a gap.
-- The bytes that `edit` makes for the line's file have the old edits and the confirmed ones, each
-  under its own sequence, and no others. If such a file loads, it gives those edits, and the
-  reference has the fingerprint that was saved. That `edit` starts from the line's existing file,
-  that it saves those bytes, and that they do load, is only tested.
+  old. Two overlap if they change the same letter, if one inserts inside the other, or if both insert
+  at the same place. Edits that are side by side don't.
+- The line's file isn't touched until the expected letters have all been checked. Its new contents
+  have the old edits and the checked ones, each under its own sequence, and no others. If that file
+  loads, it gives those edits, and it only loads with a reference that has the same fingerprint.
+- It isn't proved that no edit is lost. That every edit that's read reaches the check, that `edit`
+  starts from the line's existing file, and that the new one is saved and does load, is only tested.
 
-**VCF**
+**Reading VCF**
 - After the header, every line that isn't blank is refused, is counted as skipped, or asks for edits.
-  A record is skipped only if it's filtered or no ALT is chosen. Otherwise its edits turn all of REF
-  into the chosen ALT, at its own sequence and position, and are checked and saved as above. Reading
-  the header, choosing the sample and the ALT, just which shared letters are dropped, and that a
-  well-formed record is accepted are only tested.
-- No two records that are made for a sequence share a letter of the reference, and they go by
-  position. Each has the reference's own letters as REF, and a different ALT, and neither is empty.
-  Putting each ALT in place of its REF gives exactly the line's letters, case included. Unless the
-  disk fails, a sequence is refused exactly when it has no letters. Which edits share a record is
-  only tested.
-- No insertion or deletion among them could move another step left without sharing a letter with the
-  record before it. Moving keeps the sizes of REF and ALT, and leaves any other record as it is.
-- A sequence with no edits has no record. If two lines have the same letters in a sequence, and just
-  one insertion or deletion each there, they have the same record.
-- The edits that those records ask for match the reference, don't overlap, and give the same letters
-  again. This is about the records and not their text. Printing them, and that `edit` accepts that
-  text and makes the same line, are only tested.
+- Given a record's columns, it's skipped only if it's filtered or no ALT is chosen. If it asks for
+  edits, they turn all of REF into the chosen ALT, at the record's own sequence and position.
+- The rest is only tested: reading the header, splitting the columns, choosing the sample and the
+  ALT, just which shared letters are dropped, and that a well-formed record is accepted and its edits
+  reach the check above.
+
+**Writing VCF**
+
+These rules are about the records that are made for one sequence, before they're turned into text.
+- The records go by position, and no two share a letter of the reference. Each has the reference's
+  own letters as REF, and a different ALT, and neither is empty. Putting each ALT in place of its REF
+  gives exactly the line's letters, case included. Which edits share a record is only tested.
+- Unless the disk fails, a sequence is refused exactly when it has no letters. One with no edits has
+  no record.
+- A record that just inserts or deletes after its first letter is at the left end of its repeat, or
+  else directly after the record before it. Here `a` and `A` are different letters, so a variant
+  caller may put it further left. Moving keeps the sizes of REF and ALT, and no other record moves.
+- If two lines have the same letters in a sequence, case included, and just one insertion or deletion
+  each there, they have the same record.
+- Read back into a new line, the records ask for edits that match the reference, don't overlap, and
+  give the same letters again. That `edit` accepts their printed text is only tested.
 
 **Converting positions**
-- Every position that's inside its sequence gets an answer, with no panic and no endless loop, and
+- Every position that's inside its sequence gets an answer, with no crash and no endless loop, and
   any other is refused. That a well-formed position is read as one is only tested.
 - A position is reported as deleted exactly when a deletion covers it. Any other converts to the
   place that holds its letter, or the one substituted for it, and converts back to itself. A position
   of the line is reported as inserted exactly when no position of the reference leads to it.
-- The proof stops at that answer. Asking in the right direction and printing it are only tested.
+- That each command converts in the right direction is only tested.
 
 **Touched regions**
 - The edits that are found for a region are exactly those that overlap it, and finding them always
-  returns. The report gains a row exactly when there's one in the region's own sequence, even for a
-  region of size 0. A region that isn't in the reference is refused.
+  finishes. An insertion just before a region's first letter or after its last doesn't overlap it.
+- A region gets a row in the report exactly when an edit of its own sequence overlaps it, even if its
+  size is 0. A region that isn't in the reference is refused.
 - A BED line that begins with a sequence's name is never skipped as a comment or a header. The rest
   of reading BED, and the words of a row, are only tested.
 
