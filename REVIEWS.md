@@ -48,3 +48,62 @@ Worst first. chr1 is `GCAAAAT` unless the case says otherwise.
 7. **A sample's own filter is ignored.** With FORMAT `GT:FT`, the call `1/1:LowQ` is applied.
 8. **Some printed VCF isn't standard,** so another tool might refuse it. Codes other than N are printed
    as stored, as in `2 RA R` on `GRA`, and a name with `,` or `>` goes into `##contig=<…>` as it is.
+
+## 2027-01-08, a second review, at 6e0b673
+
+**One bug was found,** and it needs unlucky timing. The cases above aren't repeated here.
+
+### The bug: text that's overwritten while it's read is saved as a mixture
+- **Input.** in.fa is `>a` and 300 million As, and C.fa is the same with Cs.
+
+      cropgen pack in.fa -o a.ref & sleep 0.1; dd if=C.fa of=in.fa bs=1M conv=notrunc; wait $!
+
+- **Right answer.** An error and no file, as when the input gets shorter, or else the letters of one
+  of the two versions. SPEC.md has `pack` keep the letters that were supplied, and nobody supplied a
+  mixture.
+- **What it did.** It exited with 0, said nothing, and saved 28,528,637 As and 271,471,363 Cs. That
+  reference passes its checksums, so no later command notices. It gave a mixture in 5 tries of 5.
+- **`edit` does the same.** Two million substitutions to T, overwritten by the same ones to G, saved a
+  line with 640,265 of the first and 1,359,735 of the second. That was also 5 tries of 5.
+- **How likely it is.** The file has to be written in place, and never be seen shorter. A plain `cp`
+  over it gave exit code 3 in all 30 tries, but a mixture when `pack` was paused meanwhile. Replacing
+  it by a rename did no harm.
+
+### What was tried
+- 24,000 small VCFs, added in turn to 2,000 lines, with records at the edges of blocks and sequences,
+  repeat units of up to 65,537 letters, 11 ALTs and six alleles in a GT. Refusals, counts of skipped
+  records, `extract`, both conversions and `touched` agreed with a separate model. Each printed VCF
+  matched the ticket's rule taken a step at a time, with README.md's stops, and read back the same.
+- Twenty million records in one line, which took 10 seconds and 6.8 GB. An insertion of 300 million
+  letters through VCF and back, edits in 500,000 sequences, three million BED regions, 50,000 regions
+  in one `extract`, and 100 million letters whose code and case change at each one took under 5 each.
+- Input that's closed, partly read, a socket or nonblocking, and pipes that stall for two minutes.
+  Paths that are empty, 255 bytes long or not UTF-8, `..` after a link, and a limit on a file's size.
+  120 `edit` commands at once, by four names for one new line, lost nothing and upset no reader.
+
+### For the owner to decide
+Worst first. Each was seen in the built program, and chr1 is `GCAAAAT`.
+
+1. **Empty input passes for an answer.** `zcat missing.gz | cropgen touched ref - -l a.line` prints no
+   row and exits with 0, just as if no gene were touched. `edit` likewise makes a line with no edits.
+   Empty FASTA and VCF are refused. Should BED with no region, or a file with no edit, be warned of?
+2. **`--haplotype` doesn't look at phase.** With `2 C T` and `7 T G` both called `0/1`, haplotype 2 is
+   `GTAAAAG` and haplotype 1 is the reference, though a `/` doesn't say which copy has the change.
+   Calls in different phase sets (PS) are joined too. So the line may be a sequence that the plant
+   doesn't have. The VCF ticket asks for this, but README.md gives no warning.
+3. **A line with the reference's own letters can print two variants.** `delete chr1:6 A` with
+   `insert-after chr1:4 A A` prints `2 C CA` and `3 AA A`. README.md's "Edits that cancel out make no
+   record" holds only for edits that are side by side.
+4. **A shorter repeat that's typed as a replacement doesn't move.** `delete chr1:4 AAA` with
+   `insert-after chr1:6 A AA`, which is how README.md says to replace letters with fewer, prints
+   `4 AAA AA`. A variant caller reports `2 CA C`, and so does a line made from that VCF. This follows
+   the ticket, but the edit still looks missing.
+5. **A VCF of another assembly can be accepted.** `##contig=<ID=chr1,length=999>` is ignored, so only
+   the letters of REF guard against it. With a few short records, they may match by chance.
+6. **Joining edits files can lose an edit.** If the first ends in a comment with no line ending, `cat`
+   makes the second's first edit part of that comment. `edit` never says how many edits it saved.
+7. **BED's exon columns are ignored,** so an edit in an intron is reported as touching the transcript.
+8. **Some standard VCF is refused,** with its line number: an A or N as REF where the reference has R,
+   and a GT that begins with its phase, as `|1|1` may in VCF 4.4. One such record stops the whole file.
+9. **`pack` blames its output if its FASTA gets shorter midway.** It rightly exits with 3 and saves
+   nothing, but says `a.ref: the system reported an error`.
