@@ -1298,3 +1298,58 @@ test "no VCF is printed if a record would move into a damaged block" with scenar
     expect run_command("edits bad --vcf -l line") == stops(3, "bad is damaged near s:65536")
   })
 }
+
+// Runs a test on a machine that also has the reference `crop`, and its line `dwarf` with edits in
+// three repeats.
+fn with_edited_repeats(scene: fn()) {
+  with_sample(() => {
+    //              1234567890123456789
+    fasta = ">chr1\nGCAAAATCGCtgtgtgACT\n>chr2\nGCAAAAT\n"
+    edits = "delete chr1:6 A\ninsert-after chr1:16 G TG\ndelete chr2:4 A\ndelete chr2:6 A\n"
+    expect run_command("pack - -o crop", input: fasta) == CommandResult {}
+    expect run_command("edit crop - -l dwarf", input: edits) == CommandResult {}
+    scene()
+  })
+}
+
+test "an edit that the line has elsewhere in its repeat is refused" with scenarios {
+  (option, input, reason) = each(
+    (
+      "--vcf",
+      sites(["chr1 18 . C G", "chr1 2 . CA C"]),
+      "line 3: the deletion of chr1:3 is the same as the saved deletion of chr1:6",
+    ),
+    (
+      "",
+      copy "substitute chr1:8 C T\ninsert-after chr1:11 t gt\n",
+      "line 2: the insertion of 2 letters after chr1:11 is the same as the saved insertion of 2 letters after chr1:16",
+    ),
+    (
+      "--vcf",
+      sites(["chr1 3 . A GG"]),  // This is a deletion and an insertion, each compared by itself.
+      "line 2: the deletion of chr1:3 is the same as the saved deletion of chr1:6",
+    ),
+  )
+
+  with_edited_repeats(() => {
+    before = read_file_bytes("dwarf")
+    expect run_command("edit crop - -l dwarf {option}", input: input) == stops(1, reason)
+    expect read_file_bytes("dwarf") == before
+    expect run_command("extract crop -l dwarf")
+      == prints(">chr1\nGCAAATCGCtgtgtgTGACT\n>chr2\nGCAAT\n")
+  })
+}
+
+test "an overlap is reported first, even if an edit is also doubled" with scenarios {
+  (input, reason) = each(
+    ("delete chr1:6 A", "the deletion of chr1:6 overlaps the deletion of chr1:6"),
+    (
+      "delete chr1:3 A\ndelete chr2:6 AT",
+      "the deletion of chr2:6 overlaps the deletion of chr2:6-7",
+    ),
+  )
+
+  with_edited_repeats(() => {
+    expect run_command("edit crop - -l dwarf", input: input) == stops(1, reason)
+  })
+}
