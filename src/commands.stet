@@ -1,6 +1,7 @@
 // What each command reads, writes and prints. An input's path is none for standard input.
 import io
 import ./annotations { Annotation }
+import ./doubles
 import ./edits { Edit }
 import ./failures { Refused }
 import ./fasta
@@ -184,6 +185,22 @@ fn updated_line(
   claim every before: Line {
     if succeeds and contents is some(saved) and before.is_saved_in(saved) {
       is_saved_with(result, reference, before, added)
+    }
+  }
+
+  // No insertion or deletion that the file has is added again.
+  claim every before: Line {
+    every source: Source {
+      if succeeds
+          and contents is some(saved)
+          and before.is_saved_in(saved)
+          and reference.has(source) {
+        doubles.are_all_new(
+          source.letters,
+          before.edits_of(source.name),
+          added.get(source.name) else [],
+        )
+      }
     }
   }
 

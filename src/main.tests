@@ -1238,8 +1238,8 @@ fn all_texts(letters: Str, size: Int) -> List<Text> {
   found
 }
 
-// Every way to make one deletion or one short insertion, with the letters that it leaves.
-fn single_edits(letters: Str) -> List<(Text, Text)> {
+// Every way to make one deletion or one of these insertions, with the letters that it leaves.
+fn single_edits(letters: Str, insertions: [Text]) -> List<(Text, Text)> {
   var found = List<(Text, Text)>()
   for at in 0..letters.size {
     (before, rest) = (letters[..at], letters[at..])
@@ -1247,7 +1247,7 @@ fn single_edits(letters: Str) -> List<(Text, Text)> {
       found.push(("delete s:{at + 1} {rest[..size]}", before + rest[size..]))
     }
 
-    for new in [1, 2, 3].flat_map(size => all_texts("Aa", size)) {
+    for new in insertions {
       found.push(("insert-before s:{at + 1} {rest} {new}", before + new + rest))
       if at == 0 {
         found.push(("insert-after s:1 {letters} {new}", letters + new))
@@ -1261,8 +1261,9 @@ fn single_edits(letters: Str) -> List<(Text, Text)> {
 test "one insertion or deletion prints the same record, wherever it was typed" with scenarios {
   // Each line is a sequence of its own.
   var fasta = "", edits = "", outcomes = List<(Text, Text)>()
+  insertions = [1, 2, 3].flat_map(size => all_texts("Aa", size))
   for letters in all_texts("Aa", 5) {
-    for (change, after) in single_edits(letters) {
+    for (change, after) in single_edits(letters, insertions) {
       fasta.add(">{outcomes.size}\n{letters}\n")
       edits.add(change.replace("s:", "{outcomes.size}:") + "\n")
       outcomes.push((letters, after))
@@ -1352,4 +1353,55 @@ test "an overlap is reported first, even if an edit is also doubled" with scenar
   with_edited_repeats(() => {
     expect run_command("edit crop - -l dwarf", input: input) == stops(1, reason)
   })
+}
+
+table Letter | text: Str {
+  capital_a  | "A"
+  small_a    | "a"
+  capital_c  | "C"
+}
+
+test "an edit is refused as saved exactly when a saved one gives the same letters" (
+  drawn: [Letter; 5],
+  picks: [u8; 3],
+) with scenarios {
+  set_time_limit(120s)
+  letters = drawn.map(each => each.text).join("")
+  choices = single_edits(letters, ["A", "c", "aA", "Ac", "CA"])
+  with_sample(() => {
+    expect run_command("pack - -o short", input: ">s\n{letters}") == CommandResult {}
+    var outcomes = List<Text>()
+    for pick in picks {
+      (change, after) = choices[pick % choices.size]
+      if run_command("edit short - -l line", input: change).exit_code == 0 {
+        outcomes.push(after.lower_ascii())
+      }
+    }
+
+    saved = read_file_bytes("line") else panic("a new line takes any edit")
+    for (change, after) in choices {
+      outcome = run_command("edit short - -l line", input: change)
+      if outcome.stderr.contains("overlaps") { continue }
+      if outcomes.has(after.lower_ascii()) {
+        expect outcome.exit_code == 1 and outcome.stderr.contains("is the same as the saved")
+        expect read_file_bytes("line") == saved
+      } else {
+        expect outcome == CommandResult {}
+        write_file("line", saved)
+      }
+    }
+  })
+}
+
+test "of two runs at once that add one edit in different places, one is refused" with scenarios {
+  set_time_limit(120s)
+  command = "edit ref - -l {each("line", "new")}"
+  with_line(
+    () => check_concurrent(
+      command,
+      command,
+      first_input: "delete chr2:1 G",
+      second_input: "delete chr2:2 G",
+    )
+  )
 }
