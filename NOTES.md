@@ -18,6 +18,7 @@
 11. Every record that I give is applied whole or counted as skipped, or else the file is refused and my line stays as it was.
 12. Two lines that have the same letters, and just one insertion or deletion each, print the same VCF.
 13. `edits` without `--vcf`, `to-line`, `to-reference` and `touched` go by the place that I gave, wherever the VCF prints it.
+14. An insertion or deletion that my saved line has is never added again, wherever in its repeat I place it. A different one is never refused as the same.
 
 ## Other rules
 - In FASTA, edits, VCF and BED, a line ends at LF, CR LF or a lone CR, and one file may mix them.
@@ -28,7 +29,9 @@
 - A `pack` that's interrupted leaves a hidden, unfinished file beside its output. The next `pack` to that name removes it.
 - A line works with any reference that has the same names and letters in the same order, so a reference can be packed again.
 - Two edits overlap if they change the same letter, if an insertion is strictly inside the other, or if both insert into the same gap. An insertion's expected letters only confirm its place, and another edit may change them.
-- Giving a line an edit that it already has is an overlap. To take an edit back, make the line again.
+- Giving a line an edit that it already has, in the same place, is an overlap. To take an edit back, make the line again.
+- An overlap anywhere in the input is reported before an edit that's the same as a saved one. Of several such edits, the refusal gives the first by sequence name and position, with the leftmost saved edit that it matches.
+- If `edit` meets a damaged block while it follows a repeat, it exits with 3 and saves nothing.
 - A mismatch names the first position that differs in more than case, with the reference's letter as stored and the expected one as typed.
 - A substitution that keeps some of its letters counts as substituting them all.
 - A deleted or inserted position is an answer and not an error, so the exit code is 0.

@@ -59,14 +59,29 @@ start there, and any new letters. Lines that start with `#` are comments.
 | `insert-after chr1:5 acg TT` | Adds letters between 7 and 8 |
 
 `edit` makes the line or adds to it. It saves nothing if any edit's expected letters differ in more
-than case, or if an edit overlaps another. Edits may be side by side, so to replace letters with
-more or fewer, delete them and insert after them.
+than case, if an edit overlaps another, or if the line already has one of them. Edits may be side by
+side, so to replace letters with more or fewer, delete them and insert after them.
 
 - Expected letters may be in either case, but no code stands for others: `N` matches only `N` or `n`.
 - New letters are stored as you type them, and all others keep the reference's case.
 - A substitution is refused as changing nothing if its new letters are exactly the reference's, or
   exactly the expected ones as typed. So where the reference has `c`, both `C c` and `C C` are
   refused, and `c C` makes it a capital.
+
+An insertion or a deletion is refused if the saved line has the same one, anywhere in its repeat.
+Two are the same if they're in one sequence and each, alone on the reference, gives the same letters,
+ignoring case. That goes for a VCF too.
+
+    $ printf '>chr1\nGCAAAAT\n' | cropgen pack - -o repeat.ref
+    $ echo 'delete chr1:6 A' | cropgen edit repeat.ref - --line short.line
+    $ echo 'delete chr1:3 A' | cropgen edit repeat.ref - --line short.line
+    cropgen: line 1: the deletion of chr1:3 is the same as the saved deletion of chr1:6
+
+This has two limits:
+- Edits are compared one to one, as `edits` lists them. So a deletion of `AA` isn't the same as two
+  saved deletions of `A`.
+- Edits in one input aren't compared with each other. So one file may still delete two of these As
+  separately.
 
 ## VCF
 
@@ -118,10 +133,8 @@ reference:
 - It stops early just after the record before it, so that the two share no letter. It also stops at
   a letter in the other case, so that the VCF keeps the line's case.
 
-Here the last A of four is deleted. Only the VCF moves it:
+In short.line above, the last A of `GCAAAAT` is deleted. Only the VCF moves it:
 
-    $ printf '>chr1\nGCAAAAT\n' | cropgen pack - -o repeat.ref
-    $ echo 'delete chr1:6 A' | cropgen edit repeat.ref - --line short.line
     $ cropgen edits repeat.ref --vcf --line short.line | tail -n 1
     chr1	2	.	CA	C	.	PASS	.
     $ cropgen edits repeat.ref --line short.line

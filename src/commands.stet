@@ -1,7 +1,7 @@
 // What each command reads, writes and prints. An input's path is none for standard input.
 import io
 import ./annotations { Annotation }
-import ./doubles
+import ./doubles { Double }
 import ./edits { Edit }
 import ./failures { Refused }
 import ./fasta
@@ -81,33 +81,44 @@ pub fn add_edits(reference_path: Path, edits_path: Path?, format: Format, line_p
   }
 
   var reference = genome.open(reference_path)
-  var (asked, skipped_count) = read_requests(io.reader_or_stdin(edits_path), format)
+  (asked, skipped_count) = read_requests(io.reader_or_stdin(edits_path), format)
   added = confirm_all(asked, edit reference)
-
-  // Only a VCF's overlaps are traced to a line, so otherwise free this memory before the save.
-  if format is :plain { asked = [] }
   io.update(
     line_path,
-    contents => updated_line(contents, "{line_path}", reference, added),
-  ) catch lines.Clash(clash) {
-    refusal = Refused { reason: clash.reason() }
-    line_number = line_at_fault(asked, clash) else fail refusal
-    fail refusal.on_line(line_number)
+    contents => updated_line(contents, "{line_path}", edit reference, added),
+  ) catch e {
+    match e {
+      lines.Clash(clash) => fail clash_refusal(clash, asked, format)
+      Double(double) => fail double_refusal(double, asked)
+      else => fail e
+    }
   }
 
   skipped_count
 }
 
-// Returns the last line that asks for either edit of an overlap. A record is hard to find without
-// it, since its edits needn't be at its POS.
-fn line_at_fault(asked: [Numbered], clash: lines.Clash) -> Int? {
-  :overlap(a, b) = clash.conflict else return none
+// Only a VCF's overlap gives its line, since a record's edits needn't be at its POS.
+fn clash_refusal(clash: lines.Clash, asked: [Numbered], format: Format) -> Refused {
+  refusal = Refused { reason: clash.reason() }
+  if format is :vcf(_) and clash.conflict is :overlap(a, b) {
+    refusal.on_line(last_line_asking(asked, clash.sequence, [a, b]))
+  } else {
+    refusal
+  }
+}
+
+fn double_refusal(double: Double, asked: [Numbered]) -> Refused {
+  line_number = last_line_asking(asked, double.sequence, [double.new])
+  Refused { reason: double.reason() }.on_line(line_number)
+}
+
+// Returns the last line that asks for any of these edits.
+fn last_line_asking(asked: [Numbered], sequence: Str, changes: [Edit]) -> Int {
   asked
-    .filter(
-      each => each.request.asks_for(clash.sequence, a) or each.request.asks_for(clash.sequence, b)
-    )
-    .map(each => each.line_number)
-    .max()
+      .filter(each => changes.any(change => each.request.asks_for(sequence, change)))
+      .map(each => each.line_number)
+      .max()
+    else panic("a refusal names at least one new edit")
 }
 
 data Numbered { line_number: Int, request: Request }
@@ -175,7 +186,7 @@ spec fn are_all_expected(asked: [Numbered], source: Source) -> Bool {
 fn updated_line(
   contents: [u8]?,
   file_name: Str,
-  reference: Genome,
+  edit reference: Genome,
   added: Map<Text, List<Edit>>,
 ) -> List<u8> {
   claim if succeeds and contents is none {
@@ -194,7 +205,7 @@ fn updated_line(
       if succeeds
           and contents is some(saved)
           and before.is_saved_in(saved)
-          and reference.has(source) {
+          and (old reference).has(source) {
         doubles.are_all_new(
           source.letters,
           before.edits_of(source.name),
@@ -210,7 +221,10 @@ fn updated_line(
     lines.unedited(reference)
   }
 
-  line.with_edits(copy added).encode()
+  // An overlap is reported first.
+  updated = line.with_edits(copy added)
+  if doubles.find(line, added, edit reference) is some(double) { fail double }
+  updated.encode()
 }
 
 // Whether a file is a line of this reference that has the edits from before and the added ones.

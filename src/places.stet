@@ -8,6 +8,8 @@ pub data Span { start: Size, end: Size } where start <= end
 
 pub fn Span.size(self) -> Size { @end - @start }
 
+pub fn Span.contains(self, other: Span) -> Bool { @start <= other.start and other.end <= @end }
+
 pub fn Span.text(self) -> Text {
   match @size() {
     0 => "{@start}^{@start + 1}"  // This is how GenBank writes the gap between two letters.

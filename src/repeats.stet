@@ -45,6 +45,25 @@ proof fn wraps_around(pattern: Pattern, at: Int) {
   if offset >= size { wraps_around(pattern, at - size) }
 }
 
+// Returns the letters that the pattern has at a sequence's start.
+pub fn Pattern.first_letters(self, count: Size) -> List<u8> {
+  List.filled_by(count, at => @letter(at))
+}
+
+// Returns the pattern that has the same letters, with the shortest unit and a start of 0.
+pub fn Pattern.simplest(self) -> Pattern {
+  var size: Size = 1
+  while size < @unit.size and not @repeats_every(size) { size += 1 }
+  Pattern { unit: @first_letters(size), start: 0 }
+}
+
+fn Pattern.repeats_every(self, size: Size) -> Bool {
+  require 0 < size <= @unit.size
+
+  rest = @unit.size - size
+  @unit.size % size == 0 and @unit[..size] == @unit[rest..] and @unit[size..] == @unit[..rest]
+}
+
 pub spec fn Pattern.matches(self, letters: [u8], start: Int, end: Int) -> Bool {
   0 <= start and end <= letters.size and every at in start..end { letters[at] == @letter_at(at) }
 }
