@@ -23,6 +23,12 @@ fn stops(exit_code: Int, message: Str) -> CommandResult {
   CommandResult { exit_code, stderr: "cropgen: {message}\n" }
 }
 
+fn all_files() -> Map<Text, List<u8>> { main_host().edit_disk(disk => copy disk.files) }
+
+fn make_unedited(reference: Str, line: Str) {
+  expect run_command("edit {reference} - --vcf -l {line}", input: sites([])) == CommandResult {}
+}
+
 test "a made-up genome depends on its seed, and comes back from packing" with scenarios {
   with_sample(() => {
     made_up = run_command("make-up --sequences 2 --size 500").stdout
@@ -1404,4 +1410,26 @@ test "of two runs at once that add one edit in different places, one is refused"
       second_input: "delete chr2:2 G",
     )
   )
+}
+
+test "empty input doesn't pass for no touched region, or make an unedited line" with scenarios {
+  (command, input, reason) = each(
+    ("touched crop - -l dwarf", "", "there are no regions to check"),
+    ("touched crop - -l dwarf", "track name=genes\n", "there are no regions to check"),
+    ("edit crop - -l new", "", "there are no edits to add"),
+    ("edit crop - -l dwarf", "# planned edits\n\n", "there are no edits to add"),
+  )
+
+  with_edited_repeats(() => {
+    before = all_files()
+    expect run_command(command, input: input) == stops(1, reason)
+    expect all_files() == before
+  })
+}
+
+test "a VCF with a header and no records makes an unedited line" with scenarios {
+  with_sample(() => {
+    make_unedited("ref", "new")
+    expect run_command("edits ref -l new") == CommandResult {}
+  })
 }
