@@ -124,6 +124,9 @@ fn last_line_asking(asked: [Numbered], sequence: Str, changes: [Edit]) -> Int {
 data Numbered { line_number: Int, request: Request }
 
 fn read_requests(take input: io.Reader, format: Format) -> (List<Numbered>, Size) {
+  // Only a VCF may ask for nothing, since its header shows that it arrived.
+  claim if succeeds and format is :plain { result.0.size > 0 }
+
   var asked = List<Numbered>()
   var vcf = if format is :vcf(choice) { some(vcf_input.Parser.new(choice)) } else { none }
   each_text_line(input, (line_number, text) => {
@@ -306,6 +309,9 @@ fn converted_row(line: Line, direction: Direction, position: Str) -> Text {
 }
 
 pub fn touched(reference_path: Path, line_path: Path, bed_path: Path?) {
+  // An empty report never stands for regions that didn't arrive.
+  claim if succeeds { add_if_touched returned _ }
+
   line = load_line(line_path, genome.open(reference_path))
   names = Set.of(line.overlays.keys())
   var report = ""

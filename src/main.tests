@@ -23,7 +23,12 @@ fn stops(exit_code: Int, message: Str) -> CommandResult {
   CommandResult { exit_code, stderr: "cropgen: {message}\n" }
 }
 
-fn all_files() -> Map<Text, List<u8>> { main_host().edit_disk(disk => copy disk.files) }
+// The fake disk goes on listing a removed file, under a key that starts with a zero byte.
+fn all_files() -> Map<Text, List<u8>> {
+  var files = main_host().edit_disk(disk => copy disk.files)
+  files.retain((name, _) => not name.starts_with("\u{0}"))
+  files
+}
 
 fn make_unedited(reference: Str, line: Str) {
   expect run_command("edit {reference} - --vcf -l {line}", input: sites([])) == CommandResult {}
@@ -1431,5 +1436,36 @@ test "a VCF with a header and no records makes an unedited line" with scenarios 
   with_sample(() => {
     make_unedited("ref", "new")
     expect run_command("edits ref -l new") == CommandResult {}
+  })
+}
+
+table Filler | text: Str {
+  empty      | ""
+  blanks     | " \t"
+  comment    | "# chr1 0 8"
+  track      | "track name=genes"
+  browser    | "browser position chr1:1-8"
+  version    | "##fileformat=VCFv4.2"
+}
+
+test "every command refuses text with nothing in it" (rows: List<(Filler, Ending)>, is_marked: Bool)
+    with scenarios {
+  text = (if is_marked { mark } else { "" }) + rows.map(row => row.0.text + row.1.text).join("")
+  with_line(() => {
+    write_file("nothing", text)
+    before = all_files()
+    for input in ["-", "nothing"] {
+      for command in [
+        "pack {input} -o new",
+        "edit ref {input} -l new",
+        "edit ref {input} -l line",
+        "edit ref {input} --vcf -l new",
+        "touched ref {input} -l line",
+      ] {
+        outcome = run_command(command, input: text)
+        expect outcome.exit_code == 1 and outcome.stdout == ""
+        expect all_files() == before
+      }
+    }
   })
 }
