@@ -19,6 +19,7 @@
 12. Two lines that have the same letters, and just one insertion or deletion each, print the same VCF.
 13. `edits` without `--vcf`, `to-line`, `to-reference` and `touched` go by the place that I gave, wherever the VCF prints it.
 14. An insertion or deletion that my saved line has is never added again, wherever in its repeat I place it. A different one is never refused as the same.
+15. When `touched` succeeds, it has checked at least one region.
 
 ## Other rules
 - In FASTA, edits, VCF and BED, a line ends at LF, CR LF or a lone CR, and one file may mix them.

@@ -41,6 +41,8 @@ Build it with `stet build -o tmp/cropgen`, and put that file on your PATH.
   also reads as a region. So if a sequence is named `chr1:1-2`, as packing `extract`'s own output can
   leave one, `extract` gives that for `chr1:1-2`, with no warning, and not two letters of chr1.
 - `-` in place of a text file reads standard input. Each command has `--help`.
+- BED with no region and an edits file with no edit are refused, even if they have comments or
+  headers, since that's what a failed pipe leaves.
 - Giving an option twice is a wrong command line, even with the same value. So a command takes one
   `--line` at a time.
 - The exit code is 1 if something was refused, 2 for a wrong command line, and 3 for a file that
@@ -121,6 +123,8 @@ reference:
   deletion with an insertion after it.
 - If any record is malformed, doesn't match or overlaps an edit, nothing is saved, and the refusal
   gives its line number.
+- A VCF with a header and no records is accepted, and so is one whose records are all skipped. It
+  makes an unedited line, or leaves an existing one as it was.
 
 **Writing**
 - Edits with no unedited letter between them make one record, with its letters in their stored case.

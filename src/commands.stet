@@ -134,6 +134,8 @@ fn read_requests(take input: io.Reader, format: Format) -> (List<Numbered>, Size
     if parsed is some(request) { asked.push(Numbered { line_number, request }) }
   })
 
+  if format is :plain and asked.is_empty() { fail Refused { reason: "there are no edits to add" } }
+
   // In this order, edits that are close together share the reading of a block.
   asked.sort_by(each => (each.request.region.sequence[..], each.request.region.span.start))
   (asked, if vcf is some(parser) { parser.finish() } else { 0 })
@@ -314,13 +316,15 @@ pub fn touched(reference_path: Path, line_path: Path, bed_path: Path?) {
 
   line = load_line(line_path, genome.open(reference_path))
   names = Set.of(line.overlays.keys())
-  var report = ""
+  var report = "", has_region = false
   each_text_line(io.reader_or_stdin(bed_path), (_, text) => {
     if annotations.parse(text, names) is some(annotation) {
       add_if_touched(edit report, line, annotation)
+      has_region = true
     }
   })
 
+  if not has_region { fail Refused { reason: "there are no regions to check" } }
   io.with_stdout(write => write(report))
 }
 

@@ -224,7 +224,8 @@ test "a line only works with its own reference" with scenarios {
   with_line(() => {
     expect run_command("pack - -o other", input: sample.replace("GGCC", "GGCc")) == CommandResult {}
     expect run_command("edits other -l line") == stops(1, "line is a line of a different reference")
-    expect run_command("edit ref - -l fasta") == stops(3, "fasta isn't a line")
+    expect run_command("edit ref - -l fasta", input: "delete chr1:1 A")
+      == stops(3, "fasta isn't a line")
     expect read_file("fasta") == sample
   })
 }
@@ -325,7 +326,7 @@ test "a line matches the model, whatever edits are tried" (steps: List<model.Ste
   fasta = Sequence.all.map(sequence => ">{sequence.name}\n{sequence.reference}\n").join("")
   scenarios.run(main, autostart: false, files: [("fasta", fasta)], () => {
     expect run_command("pack fasta -o ref") == CommandResult {}
-    expect run_command("edit ref - -l line") == CommandResult {}
+    make_unedited("ref", "line")
     var models = Sequence.all.map(sequence => Model.new(sequence))
     for step in steps {
       outcome = run_command("edit ref - -l line", input: step.text())
@@ -715,7 +716,7 @@ test "an edit in another case is still refused if it's wrong or changes nothing"
 
 test "a second line is refused, and doesn't take the place of the first" with scenarios {
   with_line(() => {
-    expect run_command("edit ref - -l tall") == CommandResult {}
+    make_unedited("ref", "tall")
     before = (read_file_bytes("line"), read_file_bytes("tall"))
     refusal = stops(2, "--line was given twice (see --help)")
     expect run_command("touched ref - -l line -l tall", input: "chr1 5 12 height") == refusal
@@ -767,7 +768,7 @@ test "every command refuses each of its options twice, however it's spelled" wit
   with_sample(() => {
     expect listed_in_help("").map(entry => copy entry.cut(' ').0)
       == command_lines.map(entry => copy entry.cut(' ').0)
-    expect run_command("edit ref - -l 1") == CommandResult {}
+    make_unedited("ref", "1")
     before = main_host().edit_disk(disk => copy disk.files)
     options = listed_in_help(command)
     expect not options.is_empty()
@@ -1077,8 +1078,10 @@ test "edits side by side make one record, which gains a letter if a side is empt
 }
 
 test "edits that cancel out make no record" with scenarios {
-  edits = each("", "delete chr2:2 C\ninsert-before chr2:2 C C")
+  edits = "delete chr2:2 C\ninsert-before chr2:2 C C"
   with_crop(() => {
+    make_unedited("crop", "unedited")
+    expect run_command("edits crop --vcf -l unedited") == prints(crop_vcf([]))
     expect run_command("edit crop - -l line", input: edits) == CommandResult {}
     expect run_command("edits crop --vcf -l line") == prints(crop_vcf([]))
   })
