@@ -1472,3 +1472,29 @@ test "every command refuses text with nothing in it" (rows: List<(Filler, Ending
     }
   })
 }
+
+// Runs a command, and overwrites the file `input` just before one of its file operations. Returns
+// none if it has fewer operations.
+fn run_overwriting(command: Str, operation: Int, text: Str) -> CommandResult? {
+  (outcome, overwritten) = sim.pause_at_file_operation(
+    operation,
+    1m,
+    () => run_command(command),
+    _ => write_file("input", text),
+  )
+
+  if overwritten is none { none } else { outcome }
+}
+
+test "pack doesn't save a mixture of FASTA that's overwritten while it's read" with scenarios {
+  with_sample(() => {
+    write_file("input", "A".repeat(10_000))
+    outcome = run_overwriting("pack input -o new", each(1..=20), "C".repeat(10_000))
+    if read_file_bytes("new") is none {
+      expect outcome?.exit_code == 3
+    } else {
+      letters = run_command("extract new --raw").stdout
+      expect letters.count("A") is 0 | 10_000
+    }
+  })
+}
