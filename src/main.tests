@@ -1498,3 +1498,53 @@ test "pack doesn't save a mixture of FASTA that's overwritten while it's read" w
     }
   })
 }
+
+// Each kind of text that a command reads, in two versions of the same size.
+table Input | command: Str                  | text: Str           | other: Str {
+  fasta     | "pack input -o new"           | ">s\nAAAA\n"        | ">s\nCCCC\n"
+  edits     | "edit ref input -l new"       | "delete chr2:1 G\n" | "delete chr2:4 C\n"
+  vcf       | "edit ref input --vcf -l new" | one_site            | other_site
+  bed       | "touched ref input -l line"   | "chr1 0 8 tall\n"   | "chr1 0 2 pale\n"
+}
+
+const one_site = sites(["chr2 1 . G A"])
+const other_site = sites(["chr2 1 . G T"])
+
+test "text that changes is read wholly before or after that, or else is an error" with scenarios {
+  set_time_limit(120s)
+  input = each(Input.all)
+  padding = " ".repeat(5000) + "\n"  // So it takes several reads.
+  before = padding + input.text
+  after = each(
+    padding + input.other,
+    before,
+    before + "\n",
+    copy before[..before.size - 3],
+    copy "",
+    padding + "?".repeat(input.text.size),
+  )
+
+  with_line(() => {
+    write_file("input", after)
+    others = all_files()
+    from_after = (run_command(input.command), take_output())
+    write_file("input", before)
+    from_before = (run_command(input.command), take_output())
+
+    var seen = List<(CommandResult, List<u8>?)>(), operation = 1
+    while run_overwriting(input.command, operation, after) is some(outcome) {
+      seen.push((outcome, take_output()))
+      expect all_files() == others
+      write_file("input", before)
+      operation += 1
+    }
+
+    seen.push(from_before)
+    seen.dedup()
+    error = stops(3, "input: it has changed since it was read")
+    expect seen == [from_after, (error, none), from_before]
+  })
+}
+
+// Removes the file `new`, and returns what it held.
+fn take_output() -> List<u8>? { main_host().edit_disk(disk => disk.files.swap_remove("new")) }
