@@ -20,6 +20,7 @@
 13. `edits` without `--vcf`, `to-line`, `to-reference` and `touched` go by the place that I gave, wherever the VCF prints it.
 14. An insertion or deletion that my saved line has is never added again, wherever in its repeat I place it. A different one is never refused as the same.
 15. When `touched` succeeds, it has checked at least one region.
+16. Nothing is saved from a file that was seen to change while it was read.
 
 ## Other rules
 - In FASTA, edits, VCF and BED, a line ends at LF, CR LF or a lone CR, and one file may mix them.
@@ -28,6 +29,7 @@
 - One UTF-8 byte-order mark is skipped at the very start of FASTA, edits, VCF or BED, and a reference is byte for byte what it would be without it. `pack` refuses a second mark, part of one, or one among the letters.
 - `pack` refuses an output that exists or appears meanwhile, and one that another `pack` is making. On a disk with neither hard links nor an exclusive rename, it could still replace a file that another program makes in the last instant.
 - A `pack` that's interrupted leaves a hidden, unfinished file beside its output. The next `pack` to that name removes it.
+- If text changes while it's read and also has a mistake, the change is what's reported, with exit code 3.
 - A line works with any reference that has the same names and letters in the same order, so a reference can be packed again.
 - Two edits overlap if they change the same letter, if an insertion is strictly inside the other, or if both insert into the same gap. An insertion's expected letters only confirm its place, and another edit may change them.
 - Giving a line an edit that it already has, in the same place, is an overlap. To take an edit back, make the line again.

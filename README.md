@@ -156,6 +156,15 @@ unknown letters, a run table of lowercase regions, and a checksum in the file's 
 file has only its edits, a checksum and its reference's fingerprint. The layouts are at the top of
 src/genome.stet and src/lines.stet.
 
+If a FASTA, edits, VCF or BED file that you name changes its size or modification time while it's
+read, the command names it, exits with 3, and saves and prints nothing. These changes go unnoticed:
+- One that keeps both the size and the time. A program may put the time back, as `cp -p` can, write
+  through a memory mapping, or write within one tick of the disk's clock, which is 2 seconds on FAT.
+  A network disk may report a change late.
+- One that's only half done, if its writer is paused or in one long write for the whole of the read.
+- Any change behind a pipe, named or not, or behind `-`, even with `< file`.
+- Removing the file, or renaming another over it. That does no harm, as the old one is read whole.
+
 On one machine, packing took about 3 seconds for each billion letters. From a genome of 17.6 billion
 letters, a short stretch of a line took 10 ms and 13 MB of memory. On a billion letters, reading a
 million VCF records took about 2 seconds and 500 MB, and printing them 1 second and 200 MB. A

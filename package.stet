@@ -4,3 +4,6 @@ stet 55 sha384:26ddffcae810c9e652173bd82c143449b901fbec22662ef3d37be99e9c436ea6b
 limits src/main.stet
   may read args
   may edit $--out, $--line
+
+  // So no command reads text without checking that it stays the same meanwhile.
+  only src/inputs may use io.reader, io.reader_or_stdin, io.stdin, io.File.reader

@@ -6,6 +6,7 @@ import ./edits { Edit }
 import ./failures { Refused }
 import ./fasta
 import ./genome { Genome, Source }
+import ./inputs
 import ./lines { Line }
 import ./made_up
 import ./new_file
@@ -23,7 +24,10 @@ pub fn pack(fasta_path: Path?, out: Path) {
   claim never uses files except [files.read, new_file.save_with]
 
   if io.exists(out) { fail io.error(out, :exists) }  // Say so now, since packing can take minutes.
-  new_file.save_with(out, write => genome.pack(io.reader_or_stdin(fasta_path), write))
+  new_file.save_with(
+    out,
+    write => inputs.read_with(fasta_path, (take input) => genome.pack(input, write)),
+  )
 }
 
 pub fn info(reference_path: Path, line_path: Path?) {
@@ -81,7 +85,7 @@ pub fn add_edits(reference_path: Path, edits_path: Path?, format: Format, line_p
   }
 
   var reference = genome.open(reference_path)
-  (asked, skipped_count) = read_requests(io.reader_or_stdin(edits_path), format)
+  (asked, skipped_count) = read_requests(edits_path, format)
   added = confirm_all(asked, edit reference)
   io.update(
     line_path,
@@ -123,13 +127,13 @@ fn last_line_asking(asked: [Numbered], sequence: Str, changes: [Edit]) -> Int {
 
 data Numbered { line_number: Int, request: Request }
 
-fn read_requests(take input: io.Reader, format: Format) -> (List<Numbered>, Size) {
+fn read_requests(path: Path?, format: Format) -> (List<Numbered>, Size) {
   // Only a VCF may ask for nothing, since its header shows that it arrived.
   claim if succeeds and format is :plain { result.0.size > 0 }
 
   var asked = List<Numbered>()
   var vcf = if format is :vcf(choice) { some(vcf_input.Parser.new(choice)) } else { none }
-  each_text_line(input, (line_number, text) => {
+  each_text_line(path, (line_number, text) => {
     parsed = if edit vcf is some(parser) { parser.read(text) } else { requests.parse(text) }
     if parsed is some(request) { asked.push(Numbered { line_number, request }) }
   })
@@ -317,7 +321,7 @@ pub fn touched(reference_path: Path, line_path: Path, bed_path: Path?) {
   line = load_line(line_path, genome.open(reference_path))
   names = Set.of(line.overlays.keys())
   var report = "", has_region = false
-  each_text_line(io.reader_or_stdin(bed_path), (_, text) => {
+  each_text_line(bed_path, (_, text) => {
     if annotations.parse(text, names) is some(annotation) {
       add_if_touched(edit report, line, annotation)
       has_region = true
@@ -352,14 +356,14 @@ fn add_if_touched(edit report: Text, line: Line, annotation: Annotation) {
 
 // Passes each line to `handle` with its number, and adds that number to a refusal. A line ends at
 // LF, CR LF or a lone CR, which some spreadsheets write.
-fn each_text_line(take input: io.Reader, handle: fn(Int, [u8]) fails Refused) {
+fn each_text_line(path: Path?, handle: fn(Int, [u8]) fails Refused) {
   var line_number = 0
-  input.each_line(up_to_lf => {
+  inputs.read_with(path, (take input) => input.each_line(up_to_lf => {
     for text in up_to_lf.split('\r') {
       line_number += 1
       handle(line_number, text) catch e { fail e.on_line(line_number) }
     }
-  })
+  }))
 }
 
 // With no path, this is the reference itself.

@@ -10,6 +10,13 @@ printf '>chr1\nACGU\n' | "$PROGRAM" pack - -o refused 2> message && exit 1
 test "$(cat message)" = "cropgen: line 2: 'U' isn't a DNA letter"
 test -z "$(ls -A | grep refused)"
 
+# A named pipe's modification time changes while it's read, and that isn't an error.
+mkfifo pipe
+{ printf '>chr1\nACGT'; sleep 0.2; printf 'acgtNN\n'; } > pipe &
+"$PROGRAM" pack pipe -o piped
+wait
+cmp ref piped
+
 # Output that can't be written is exit code 3, as any other file is.
 loses_output() {
   code=0
