@@ -1548,3 +1548,11 @@ test "text that changes is read wholly before or after that, or else is an error
 
 // Removes the file `new`, and returns what it held.
 fn take_output() -> List<u8>? { main_host().edit_disk(disk => disk.files.swap_remove("new")) }
+
+test "a region whose name has an escape is refused, whether or not it's touched" with scenarios {
+  bed = "chr1\t4\t7\tplant height\nchr1\t{each(4, 17)}\t19\tcolor\u{1b}[1A\n"
+  with_edited_repeats(() => {
+    expect run_command("touched crop - -l dwarf", input: bed)
+      == stops(1, "line 2: the name has a control character")
+  })
+}
