@@ -12,6 +12,10 @@ pub fn parse(line: [u8], names: Set<Text>) -> Annotation? {
     every name in names { name.bytes != line.word_list()[0] }
   }
 
+  claim if succeeds and result is some(annotation) {
+    not annotation.name.chars.any(char => char.is_unsafe_to_print())
+  }
+
   text = line.utf8() else fail Refused { reason: "the line isn't UTF-8" }
   words = text.words().list()
   first_word = try words.first()

@@ -1556,3 +1556,19 @@ test "a region whose name has an escape is refused, whether or not it's touched"
       == stops(1, "line 2: the name has a control character")
   })
 }
+
+test "no control character gets from text to the terminal, in an answer or an error"
+    with scenarios {
+  set_time_limit(120s)
+  input = each(Input.all)
+  control = each("\u{0}", "\u{8}", "\u{b}", "\u{1b}[8m", "\u{7f}", "\u{9b}", "\u{202e}")
+  with_line(
+    () => for at in 0..input.text.size {
+      write_file("input", input.text[..at] + control + input.text[at..])
+      outcome = run_command(input.command)
+      shown = outcome.stdout + outcome.stderr + run_command("info new").stdout
+      expect not shown.contains(control)
+      _ = take_output()
+    }
+  )
+}
