@@ -25,6 +25,7 @@
 ## Other rules
 - In FASTA, edits, VCF and BED, a line ends at LF, CR LF or a lone CR, and one file may mix them.
 - A sequence's name is the first word of its header, and the rest isn't kept. Letters with no header are named `sequence`.
+- In a sequence's or a region's name, Unicode's line and paragraph separators and its marks that change the direction of text count as control characters. BED's columns after the name aren't checked.
 - Blanks between letters are skipped. A repeated name, a sequence with no letters and a letter that isn't an IUPAC DNA code (such as U, X or -) are refused.
 - One UTF-8 byte-order mark is skipped at the very start of FASTA, edits, VCF or BED, and a reference is byte for byte what it would be without it. `pack` refuses a second mark, part of one, or one among the letters.
 - `pack` refuses an output that exists or appears meanwhile, and one that another `pack` is making. On a disk with neither hard links nor an exclusive rename, it could still replace a file that another program makes in the last instant.

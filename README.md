@@ -43,6 +43,8 @@ Build it with `stet build -o tmp/cropgen`, and put that file on your PATH.
 - `-` in place of a text file reads standard input. Each command has `--help`.
 - BED with no region and an edits file with no edit are refused, even if they have comments or
   headers, since that's what a failed pipe leaves.
+- A sequence or a region whose name has a control character is refused, even a region that isn't
+  touched. In tab-separated BED, a name may have spaces.
 - Giving an option twice is a wrong command line, even with the same value. So a command takes one
   `--line` at a time.
 - The exit code is 1 if something was refused, 2 for a wrong command line, and 3 for a file that

@@ -2,6 +2,7 @@
 // name. Unlike the program's other input, BED counts from 0 and leaves out the end.
 import ./failures { Refused }
 import ./places { Region, Span }
+import ./printable
 
 pub data Annotation { name: Text, region: Region }
 
@@ -24,7 +25,9 @@ pub fn parse(line: [u8], names: Set<Text>) -> Annotation? {
 
   fields = if text.has('\t') { text.split('\t').list() } else { words }
   if fields is [sequence, start, end, ..] and parse_span(start, end) is some(span) {
-    return Annotation { name: fields.get(3) else ".", region: Region { sequence, span } }
+    name = fields.get(3) else "."
+    printable.check_name(name)
+    return Annotation { name, region: Region { sequence, span } }
   }
 
   if first_word is "track" | "browser" and not is_sequence { return none }

@@ -1,6 +1,7 @@
 // FASTA, the usual text form of sequences: a line such as ">chr1 a description", and then letters.
 import ./alphabet
 import ./failures { Refused }
+import ./printable
 
 // The name of letters that come with no header above them.
 const default_name = "sequence"
@@ -81,10 +82,7 @@ fn Parser.end_line<E>(edit self, handle: fn(Item) fails E) {
 fn parse_name(header: [u8]) -> Text {
   word = header.words().first() else fail Refused { reason: "the header has no name" }
   name = word.utf8() else fail Refused { reason: "the name isn't UTF-8" }
-  if name.chars.any(char => char.is_unsafe_to_print()) {
-    fail Refused { reason: "the name has a control character" }
-  }
-
+  printable.check_name(name)
   name
 }
 
