@@ -1572,3 +1572,18 @@ test "no control character gets from text to the terminal, in an answer or an er
     }
   )
 }
+
+test "make-up gives 1 as the least number of sequences and letters" with scenarios {
+  option = each("--sequences", "--size")
+  with_sample(() => {
+    help = run_command("make-up --help").stdout
+    expect help.lines().first_where(row => row.contains(option)) is some(found)
+      and found.contains("(at least 1)")
+      and not found.contains("at least 0")
+    for wrong in [0, -1, (1 << 56) + 1] {
+      outcome = run_command("make-up {option}={wrong}")
+      expect outcome.exit_code == 2 and outcome.stdout == ""
+      expect not outcome.stderr.contains("at least 0")
+    }
+  })
+}
