@@ -813,6 +813,15 @@ test "--help prints help, whatever follows it" with scenarios {
   })
 }
 
+test "no option's help gives two minimums" with scenarios {
+  command = each(command_lines)
+  with_sample(
+    () => for row in run_command("{command} --help").stdout.lines() {
+      expect row.count("at least") <= 1
+    }
+  )
+}
+
 const mark = "\u{feff}"  // A byte-order mark.
 
 test "pack skips a byte-order mark at the start, but not among the letters" with scenarios {
