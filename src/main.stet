@@ -33,7 +33,8 @@ data WithLine {
   line: cli.File,  // the line's file
 }
 
-type Count = Size where it >= 1
+// This is a Size from 1, but if it were declared as one, --help would give its minimum of 0 too.
+type Count = Int where 1 <= it <= 1 << 56
 
 data MakeUp {
   seed: Int = 1,         // the same seed gives the same letters
