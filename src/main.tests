@@ -328,12 +328,24 @@ test "a line matches the model, whatever edits are tried" (steps: List<model.Ste
     expect run_command("pack fasta -o ref") == CommandResult {}
     make_unedited("ref", "line")
     var models = Sequence.all.map(sequence => Model.new(sequence))
+    var edits = ""
     for step in steps {
       outcome = run_command("edit ref - -l line", input: step.text())
-      if models[Int(step.sequence)].add(step) {
-        expect outcome == CommandResult {}
-      } else {
+      is_doubled = models[Int(step.sequence)].has_same(step)
+      if not models[Int(step.sequence)].add(step) {
         expect outcome.exit_code == 1 and outcome.stderr.contains("overlaps")
+        continue
+      }
+
+      edits.add("{step.text()}\n")
+      if is_doubled {
+        expect outcome.exit_code == 1 and outcome.stderr.contains("is the same as the saved")
+
+        // One input may have both, so go on with a line that's made that way.
+        expect run_command("edit ref - -l new", input: edits) == CommandResult {}
+        write_file("line", take_output() else panic("it was just made"))
+      } else {
+        expect outcome == CommandResult {}
       }
     }
 

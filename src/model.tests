@@ -76,6 +76,15 @@ pub fn Model.add(edit self, step: Step) -> Bool {
   true
 }
 
+// Whether the step inserts or deletes, and an earlier one alone gives the same letters as it does.
+pub fn Model.has_same(self, step: Step) -> Bool {
+  step.action is not :substitute and @steps.any(earlier => earlier.alone() == step.alone())
+}
+
+fn Step.alone(self) -> List<u8> {
+  Model { sequence: @sequence, steps: [self] }.cells().map(cell => cell.letter.lower_ascii())
+}
+
 fn Model.step_at(self, slot: Int) -> Step? { @steps.filter(step => step.slots().has(slot)).pop() }
 
 // A letter of the line, with its position in the reference unless it was inserted.
