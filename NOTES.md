@@ -1,8 +1,7 @@
 # Notes
 
 ## Open questions
-- Should two insertions or deletions in one repeat be printed as one record? Both can't be at its left end without breaking rule 10, and moving one across another edit would break rule 9. Here a record stops just after the one before it, so a variant caller may report it elsewhere.
-- Should a record move across a change of case, as in `aaAA`? A variant caller would move it, but the VCF would then give letters in the wrong case, which breaks rule 9. Here `a` and `A` are different letters, so it stops.
+None.
 
 ## Rules that must always hold
 1. What I extract is exactly the edited sequence, with its case and its unknown letters. It has my new letters as I typed them, and all others in the reference's own case, however I typed the expected ones.
@@ -56,6 +55,6 @@
 - An ALT that differs from REF only in case is a change. But as in an edits file, a substitution is refused if its new letters are exactly the reference's.
 - Records overlap only if their edits do, once the shared letters are dropped. The refusal gives the record's line number, or the later one's if both edits are in the file.
 - Skipped records are only reported once the line is saved.
-- `edits --vcf` prints an insertion or a deletion as far left as its repeat goes, but never on or before a letter of the record before it, as that one is printed. Edits that cancel out make no record, so they don't stop it.
+- `edits --vcf` prints an insertion or a deletion as far left as its repeat goes, but never on or before a letter of the record before it, as that one is printed. Edits that are side by side and cancel out make no record, so they don't stop it.
 - Whether a record moves depends only on its REF and ALT, and not on which edits made it.
 - If `edits --vcf` meets a damaged block, even while it follows a repeat, it prints nothing.

@@ -34,7 +34,8 @@ Build it with `stet build -o tmp/cropgen`, and put that file on your PATH.
 
 - `pack` reads FASTA with A, C, G, T, N and the other IUPAC codes, in either case.
 - Positions count from 1, and a region includes both ends. BED files keep their own convention,
-  which counts from 0 and leaves out the end. They describe the reference.
+  which counts from 0 and leaves out the end. They describe the reference. **BED's exon columns are
+  ignored,** so an edit in an intron touches its transcript.
 - `extract` takes regions, names of sequences, or nothing for the whole genome. With `--line` the
   positions are the line's own, and without it you get the reference. `--raw` prints just letters.
 - An argument of `extract` that's exactly a sequence's name means that whole sequence, even if it
@@ -45,6 +46,9 @@ Build it with `stet build -o tmp/cropgen`, and put that file on your PATH.
   headers, since that's what a failed pipe leaves.
 - A sequence or a region whose name has a control character is refused, even a region that isn't
   touched. In tab-separated BED, a name may have spaces.
+- **A last line that's cut short can read as a different edit,** with no warning.
+  `delete chr1:7 gtNN` cut to `delete chr1:7 gt` deletes two letters, and a GT of `1|0` cut to `1` is
+  applied to either haplotype.
 - Giving an option twice is a wrong command line, even with the same value. So a command takes one
   `--line` at a time.
 - The exit code is 1 if something was refused, 2 for a wrong command line, and 3 for a file that
@@ -116,6 +120,10 @@ reference:
   allele is its ALT, and several ALTs are refused.
 - A GT that agrees with itself, such as `1/1` or `1`, gives the allele. A mixed one, such as `0/1` or
   `./1`, is refused unless `--haplotype N` picks its Nth allele, counting from 1.
+- **`--haplotype` ignores phase.** It reads `0/1` as `0|1`, and joins different phase sets. So unphased
+  calls can give a sequence that the plant doesn't have.
+- **Contig lengths and a sample's FT are ignored.** So only the letters of REF can show that a VCF is
+  of another assembly, and a call that failed its sample's own filter is applied.
 - A record is skipped, with no further checks, if its FILTER is neither `PASS` nor `.`, or its allele
   is 0, `.` or `*`. Standard error says how many were.
 - All of REF is the expected letters. The chosen ALT has to be DNA letters and differ from REF, so
@@ -132,12 +140,16 @@ reference:
 - Edits with no unedited letter between them make one record, with its letters in their stored case.
 - If REF or ALT would be empty, both gain the letter before. At a sequence's start they gain the
   letter after, and the record takes in any edits that directly follow that letter.
-- Edits that cancel out make no record. A line in which a sequence has no letters left is refused.
+- Edits that cancel out make no record, but **they only cancel out when they're side by side.** An
+  insertion and a deletion further apart in one repeat are two records, even if they undo each other.
+- A line in which a sequence has no letters left is refused.
 - An insertion or a deletion is printed at the left end of its repeat, as variant callers report it.
   That's a record in which one of REF and ALT is a single letter, and the other begins with it. A
   repeat's unit may have any size, so inserted letters may come out rotated.
-- It stops early just after the record before it, so that the two share no letter. It also stops at
-  a letter in the other case, so that the VCF keeps the line's case.
+- It stops early just after the record before it, so that the two share no letter. Two edits that are
+  apart in one repeat stay two records.
+- It also stops at a letter in the other case, so that the VCF keeps the line's case. **Capitals
+  inserted in a lowercase repeat don't move,** so type them in the reference's case.
 
 In short.line above, the last A of `GCAAAAT` is deleted. Only the VCF moves it:
 
