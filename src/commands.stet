@@ -118,11 +118,8 @@ fn double_refusal(double: Double, asked: [Numbered]) -> Refused {
 
 // Returns the last line that asks for any of these edits.
 fn last_line_asking(asked: [Numbered], sequence: Str, changes: [Edit]) -> Int {
-  asked
-      .filter(each => changes.any(change => each.request.asks_for(sequence, change)))
-      .map(each => each.line_number)
-      .max()
-    else panic("a refusal names at least one new edit")
+  asking = asked.filter(each => changes.any(change => each.request.asks_for(sequence, change)))
+  asking.map(each => each.line_number).max() else panic("a refusal names at least one new edit")
 }
 
 data Numbered { line_number: Int, request: Request }
@@ -199,12 +196,12 @@ fn updated_line(
   added: Map<Text, List<Edit>>,
 ) -> List<u8> {
   claim if succeeds and contents is none {
-    is_saved_with(result, reference, lines.unedited(reference), added)
+    is_saved_with(result, old reference, lines.unedited(old reference), added)
   }
 
   claim every before: Line {
     if succeeds and contents is some(saved) and before.is_saved_in(saved) {
-      is_saved_with(result, reference, before, added)
+      is_saved_with(result, old reference, before, added)
     }
   }
 
@@ -216,6 +213,23 @@ fn updated_line(
           and before.is_saved_in(saved)
           and (old reference).has(source) {
         doubles.are_all_new(
+          source.letters,
+          before.edits_of(source.name),
+          added.get(source.name) else [],
+        )
+      }
+    }
+  }
+
+  // An edit is only refused as doubled if the file has the same one.
+  claim every before: Line {
+    every source: Source {
+      if fails Double(double)
+          and contents is some(saved)
+          and before.is_saved_in(saved)
+          and (old reference).has(source)
+          and source.name == double.sequence {
+        double.is_among(
           source.letters,
           before.edits_of(source.name),
           added.get(source.name) else [],

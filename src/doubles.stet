@@ -23,9 +23,41 @@ pub fn Double.reason(self) -> Text {
   "the {@new.describe(@sequence)} is the same as the saved {@saved.describe(@sequence)}"
 }
 
-// The added edits are listed by the name of their sequence, and have to fit in it.
+// Whether it names a saved edit and an added one, which are the same.
+pub spec fn Double.is_among(self, letters: [u8], saved: [Edit], added: [Edit]) -> Bool {
+  saved.has(@saved) and added.has(@new) and are_same(letters, @new, @saved)
+}
+
+// The added edits are listed by the name of their sequence.
 pub fn find(line: Line, added: Map<Text, List<Edit>>, edit reference: Genome) -> Double? {
+  proved require line.is_line_of(reference)
+  proved require every name, changes in added {
+    every change in changes { reference.has_span(name, change.span) }
+  }
+
+  claim every source: Source {
+    if succeeds and (old reference).has(source) {
+      (saved, new) = (line.edits_of(source.name), added.get(source.name) else [])
+      if result is some(double) {
+        double.sequence != source.name or double.is_among(source.letters, saved, new)
+      } else {
+        are_all_new(source.letters, saved, new)
+      }
+    }
+  }
+
   for name, changes in added {
+    invariant identical(reference.sequences, old reference.sequences)
+    invariant every source: Source {
+      if (old reference).has(source) { reference.has(source) }
+    }
+
+    invariant every source: Source {
+      if (old reference).has(source) and not _rest.has(source.name) {
+        are_all_new(source.letters, line.edits_of(source.name), added.get(source.name) else [])
+      }
+    }
+
     found = find_in(name, line.overlays[name].edits, changes, edit reference)
     if found is not none { return found }
   }
@@ -35,21 +67,71 @@ pub fn find(line: Line, added: Map<Text, List<Edit>>, edit reference: Genome) ->
 
 // Two edits are the same exactly when they have the same shape, and one is in the other's repeat.
 fn find_in(name: Str, saved: [Edit], added: [Edit], edit reference: Genome) -> Double? {
+  proved require overlay.is_ordered(saved)
+  proved require every change in saved { reference.has_span(name, change.span) }
+  proved require every change in added { reference.has_span(name, change.span) }
+  claim identical(reference.sequences, old reference.sequences)
+  claim every source: Source {
+    if (old reference).has(source) { reference.has(source) }
+  }
+
+  claim if succeeds and result is some(double) { double.sequence == name }
+  claim every source: Source {
+    if succeeds and (old reference).has(source) and source.name == name {
+      if result is some(double) {
+        double.is_among(source.letters, saved, added)
+      } else {
+        are_all_new(source.letters, saved, added)
+      }
+    }
+  }
+
   var indels = added.filter(each => each.growth() != 0)
   indels.sort_by(each => each.span.start)
 
   // Most saved edits can be ruled out by size, which is quicker than finding their shapes.
-  growths = Set.of(indels.map(each => each.growth()))
-  by_shape = saved.filter(each => growths.has(each.growth())).group_by(shape)
+  by_shape = group_by_shape(saved, Set.of(indels.map(each => each.growth())))
 
   // The latest repeat of each pattern. As the edits go by position, no repeat is followed twice.
   var followed = Map<Pattern, Span>()
-  for new in indels {
+  for i, new in indels {
+    invariant identical(reference.sequences, old reference.sequences)
+    invariant every source: Source {
+      if (old reference).has(source) { reference.has(source) }
+    }
+
+    invariant every source: Source {
+      if (old reference).has(source) and source.name == name {
+        are_all_new(source.letters, saved, indels[..i])
+          and every pattern, span in followed { is_whole_repeat(source.letters, span, pattern) }
+      }
+    }
+
+    prove every source: Source {
+      if reference.has(source) and source.name == name {
+        every had in saved {
+          if are_same(source.letters, new, had) { shape(had) == shape(new) }
+        }
+      }
+    } by {
+      same_means_one_shape(source.letters, new, saved)
+    }
+
     alike = by_shape.get(shape(new)) else continue
-    unit = if new.letters.is_empty() { reference.letters(name, new.span) } else { new.letters }
-    pattern = Pattern { unit: unit.lower_ascii(), start: new.span.start }.simplest()
+    pattern = pattern_of(new, name, edit reference)
     if followed.get(pattern)?.contains(new.span) != true {
       followed[pattern] = follow(pattern, new.span, name, edit reference)
+    }
+
+    prove every source: Source {
+      if (old reference).has(source) and source.name == name {
+        every had in saved {
+          are_same(source.letters, new, had)
+            == (shape(had) == shape(new) and followed[pattern].contains(had.span))
+        }
+      }
+    } by {
+      repeat_decides(source.letters, new, saved, pattern, followed[pattern])
     }
 
     if first_within(alike, followed[pattern]) is some(had) {
@@ -65,25 +147,279 @@ fn find_in(name: Str, saved: [Edit], added: [Edit], edit reference: Genome) -> D
 data Shape { growth: Int, inserted: List<u8> }
 
 fn shape(change: Edit) -> Shape {
+  claim result.growth == change.growth() and result.inserted.size == change.letters.size
+  claim every other: Pattern {
+    if other.has_period(change.letters.size) {
+      inserts(change, other) == other.matches(result.inserted, 0, result.inserted.size)
+    }
+  }
+
   if change.letters.is_empty() { return Shape { growth: change.growth(), inserted: [] } }
   pattern = Pattern { unit: change.letters.lower_ascii(), start: change.span.start }
+  proof repeats.has_own_period(pattern)
+  spec size = change.letters.size
+  prove every other: Pattern {
+    if other.has_period(size) {
+      inserts(change, other) == every at in 0..size { pattern.letter_at(at) == other.letter_at(at) }
+    }
+  } by {
+    repeats.one_period_decides(pattern, other, size, 0)
+    repeats.one_period_decides(pattern, other, size, change.span.start)
+  }
+
   Shape { growth: change.growth(), inserted: pattern.first_letters(change.letters.size) }
+}
+
+// Leaves out the edits that have any other growth.
+fn group_by_shape(changes: [Edit], growths: Set<Int>) -> Map<Shape, List<Edit>> {
+  proved require overlay.is_ordered(changes)
+  claim every key, group in result {
+    overlay.is_ordered(group) and every each in group { changes.has(each) and shape(each) == key }
+  }
+
+  claim every each in changes {
+    if growths.has(each.growth()) { result.get(shape(each)) is some(group) and group.has(each) }
+  }
+
+  var groups = Map<Shape, List<Edit>>()
+  for i, change in changes {
+    invariant every key, group in groups {
+      overlay.is_ordered(group)
+        and every each in group { changes[..i].has(each) and shape(each) == key }
+    }
+
+    invariant every each in changes[..i] {
+      if growths.has(each.growth()) { groups.get(shape(each)) is some(group) and group.has(each) }
+    }
+
+    if growths.has(change.growth()) { groups.get_or_insert(shape(change), []).push(change) }
+  }
+
+  groups
+}
+
+// Returns the simplest pattern of the letters that an edit inserts or deletes, in lowercase.
+fn pattern_of(change: Edit, name: Str, edit reference: Genome) -> Pattern {
+  proved require change.growth() != 0, reference.has_span(name, change.span)
+  claim identical(reference.sequences, old reference.sequences)
+  claim every source: Source {
+    if (old reference).has(source) { reference.has(source) }
+  }
+
+  claim every source: Source {
+    if succeeds and (old reference).has(source) and source.name == name {
+      is_period_of(source.letters, change, result)
+    }
+  }
+
+  unit = if change.letters.is_empty() {
+    reference.letters(name, change.span)
+  } else {
+    change.letters
+  }
+
+  pattern = Pattern { unit: unit.lower_ascii(), start: change.span.start }
+  proof repeats.has_own_period(pattern)
+  pattern.simplest()
 }
 
 // Widens a span in both directions, for as long as the reference has the pattern in either case.
 fn follow(pattern: Pattern, span: Span, name: Str, edit reference: Genome) -> Span {
+  proved require reference.has_span(name, span)
+  claim identical(reference.sequences, old reference.sequences)
+  claim every source: Source {
+    if (old reference).has(source) { reference.has(source) }
+  }
+
+  claim if succeeds { result.contains(span) }
+  claim every source: Source {
+    if succeeds
+        and (old reference).has(source)
+        and source.name == name
+        and has_pattern(source.letters, span.start, span.end, pattern) {
+      is_whole_repeat(source.letters, result, pattern)
+    }
+  }
+
   size = reference.sequences[name].size
   var start = span.start, end = span.end
   while start > 0 and reference.letter(name, start - 1).lower_ascii() == pattern.letter(start - 1) {
+    invariant identical(reference.sequences, old reference.sequences)
+    invariant every source: Source {
+      if (old reference).has(source) { reference.has(source) }
+    }
+
+    invariant every source: Source {
+      if (old reference).has(source) and source.name == name {
+        has_pattern(source.letters, start, span.start, pattern)
+      }
+    }
+
     start -= 1
   }
 
-  while end < size and reference.letter(name, end).lower_ascii() == pattern.letter(end) { end += 1 }
+  while end < size and reference.letter(name, end).lower_ascii() == pattern.letter(end) {
+    invariant identical(reference.sequences, old reference.sequences)
+    invariant every source: Source {
+      if (old reference).has(source) { reference.has(source) }
+    }
+
+    invariant every source: Source {
+      if (old reference).has(source) and source.name == name {
+        has_pattern(source.letters, span.end, end, pattern)
+      }
+    }
+
+    end += 1
+  }
 
   Span { start, end }
 }
 
 fn first_within(changes: [Edit], span: Span) -> Edit? {
+  proved require overlay.is_ordered(changes)
+  claim if result is some(found) {
+    changes.has(found) and span.contains(found.span)
+  } else {
+    every change in changes { not span.contains(change.span) }
+  }
+
   first = try changes.get(changes.partition_point(each => each.span.start < span.start))
   if first.span.end <= span.end { first } else { none }
+}
+
+// Whether these letters have the pattern, in either case.
+spec fn has_pattern(letters: [u8], start: Int, end: Int, pattern: Pattern) -> Bool {
+  0 <= start
+    and end <= letters.size
+    and every at in start..end { letters[at].lower_ascii() == pattern.letter_at(at) }
+}
+
+spec fn is_whole_repeat(letters: [u8], span: Span, pattern: Pattern) -> Bool {
+  Span { start, end } = span
+  has_pattern(letters, start, end, pattern)
+    and (start == 0 or letters[start - 1].lower_ascii() != pattern.letter_at(start - 1))
+    and (end == letters.size or letters[end].lower_ascii() != pattern.letter_at(end))
+}
+
+// Whether any letters that the edit inserts are those that the pattern has there.
+spec fn inserts(change: Edit, pattern: Pattern) -> Bool {
+  start = change.span.start
+  every at in start..start + change.letters.size {
+    change.letters[at - start].lower_ascii() == pattern.letter_at(at)
+  }
+}
+
+// Whether the edit inserts or deletes one period of the pattern.
+spec fn is_period_of(letters: [u8], change: Edit, pattern: Pattern) -> Bool {
+  change.growth() != 0
+    and pattern.has_period(change.growth().abs())
+    and inserts(change, pattern)
+    and has_pattern(letters, change.span.start, change.span.end, pattern)
+}
+
+proof fn repeat_decides(letters: [u8], new: Edit, saved: [Edit], pattern: Pattern, repeat: Span) {
+  require is_period_of(letters, new, pattern), overlay.fit_within(saved, letters.size)
+  require is_whole_repeat(letters, repeat, pattern), repeat.contains(new.span)
+  claim every had in saved {
+    are_same(letters, new, had) == (shape(had) == shape(new) and repeat.contains(had.span))
+  } by {
+    same_means_one_repeat(letters, new, had, pattern)
+  }
+}
+
+proof fn same_means_one_shape(letters: [u8], new: Edit, saved: [Edit]) {
+  require new.span.end <= letters.size, overlay.fit_within(saved, letters.size)
+  claim every had in saved {
+    if are_same(letters, new, had) { shape(had) == shape(new) }
+  }
+
+  if new.growth() > 0 {
+    pattern = Pattern { unit: new.letters.lower_ascii(), start: new.span.start }
+    repeats.has_own_period(pattern)
+    prove every had in saved {
+      if are_same(letters, new, had) { shape(had) == shape(new) }
+    } by {
+      same_means_one_repeat(letters, new, had, pattern)
+    }
+  }
+}
+
+// Two edits are the same exactly when one pattern has both of them, and all that's between them.
+proof fn same_means_one_repeat(letters: [u8], a: Edit, b: Edit, pattern: Pattern) {
+  spec (start, end) = (min(a.span.start, b.span.start), max(a.span.end, b.span.end))
+
+  require is_period_of(letters, a, pattern), b.span.end <= letters.size
+
+  claim are_same(letters, a, b)
+    == (a.growth() == b.growth()
+      and inserts(b, pattern)
+      and has_pattern(letters, start, end, pattern))
+
+  if a.growth() == b.growth() {
+    if a.growth() < 0 {
+      same_deletions(letters, a, b, pattern)
+    } else {
+      same_insertions(letters, a, b, pattern)
+    }
+  }
+}
+
+proof fn same_deletions(letters: [u8], a: Edit, b: Edit, pattern: Pattern) {
+  spec (start, end) = (min(a.span.start, b.span.start), max(a.span.end, b.span.end))
+
+  require is_period_of(letters, a, pattern),
+    b.span.end <= letters.size,
+    a.growth() == b.growth() < 0
+
+  claim are_same(letters, a, b) == has_pattern(letters, start, end, pattern)
+
+  size = a.span.size()
+  if are_same(letters, a, b) {
+    prove every at in start..end - size {
+      letters[at].lower_ascii() == letters[at + size].lower_ascii()
+    } by {
+      prove edited(letters, [a])[at].lower_ascii() == edited(letters, [b])[at].lower_ascii()
+    }
+
+    spreads(letters, start, end - size, pattern, a.span.start, size)
+  }
+}
+
+proof fn same_insertions(letters: [u8], a: Edit, b: Edit, pattern: Pattern) {
+  spec (start, end) = (min(a.span.start, b.span.start), max(a.span.end, b.span.end))
+
+  require is_period_of(letters, a, pattern),
+    b.span.end <= letters.size,
+    a.growth() == b.growth() > 0
+
+  claim are_same(letters, a, b)
+    == (inserts(b, pattern) and has_pattern(letters, start, end, pattern))
+
+  (size, longer) = (a.letters.size, edited(letters, [a]))
+  if are_same(letters, a, b) {
+    prove recur(longer, start, end, size)
+    spreads(longer, start, end, pattern, a.span.start, size)
+  }
+}
+
+// Whether each of these letters is the same as the one that's `size` later, in either case.
+spec fn recur(letters: [u8], start: Int, end: Int, size: Int) -> Bool {
+  0 <= start and 0 < size and end + size <= letters.size and every at in start..end {
+    letters[at].lower_ascii() == letters[at + size].lower_ascii()
+  }
+}
+
+// Letters that recur have a pattern throughout, if they have it for one period.
+proof fn spreads(letters: [u8], start: Int, end: Int, pattern: Pattern, from: Int, size: Int) {
+  require recur(letters, start, end, size), start <= from <= end <= 1 << 56, size <= 1 << 56
+  require pattern.has_period(size), has_pattern(letters, from, from + size, pattern)
+  claim has_pattern(letters, start, end + size, pattern)
+  decreases end - start
+
+  if start < from {
+    spreads(letters, start + 1, end, pattern, from, size)
+  } else if from < end {
+    spreads(letters, start, end - 1, pattern, from, size)
+  }
 }

@@ -1,4 +1,4 @@
-// Follows a repeat of the reference back to its start.
+// The patterns that the reference's repeats have, and following one back to its start.
 import io
 import ./genome { Genome, Source }
 import ./places { Span }
@@ -47,21 +47,87 @@ proof fn wraps_around(pattern: Pattern, at: Int) {
 
 // Returns the letters that the pattern has at a sequence's start.
 pub fn Pattern.first_letters(self, count: Size) -> List<u8> {
+  claim result.size == count and every at in 0..count { result[at] == @letter_at(at) }
+
   List.filled_by(count, at => @letter(at))
 }
 
 // Returns the pattern that has the same letters, with the shortest unit and a start of 0.
 pub fn Pattern.simplest(self) -> Pattern {
+  claim result.is_like(self)
+
   var size: Size = 1
   while size < @unit.size and not @repeats_every(size) { size += 1 }
-  Pattern { unit: @first_letters(size), start: 0 }
+  simple = Pattern { unit: @first_letters(size), start: 0 }
+  proof has_own_period(self)
+  proof has_own_period(simple)
+  proof one_period_decides(simple, self, size, 0)
+  simple
 }
 
 fn Pattern.repeats_every(self, size: Size) -> Bool {
   require 0 < size <= @unit.size
+  claim if result { @has_period(size) }
 
   rest = @unit.size - size
-  @unit.size % size == 0 and @unit[..size] == @unit[rest..] and @unit[size..] == @unit[..rest]
+  if @unit.size % size != 0 or @unit[..size] != @unit[rest..] or @unit[size..] != @unit[..rest] {
+    return false
+  }
+
+  prove every at in 0..furthest - size { @letter_at(at) == @letter_at(at + size) } by {
+    rotation_is_period(self, size, at)
+  }
+
+  true
+}
+
+// No sequence is longer than this, even with an insertion.
+const furthest = 1 << 57
+
+pub spec fn Pattern.is_like(self, other: Pattern) -> Bool {
+  every at in 0..furthest { @letter_at(at) == other.letter_at(at) }
+}
+
+pub spec fn Pattern.has_period(self, size: Int) -> Bool {
+  every at in 0..furthest - size { @letter_at(at) == @letter_at(at + size) }
+}
+
+pub proof fn has_own_period(pattern: Pattern) { claim pattern.has_period(pattern.unit.size) }
+
+proof fn rotation_is_period(pattern: Pattern, size: Int, at: Int) {
+  spec (unit, rest) = (pattern.unit, pattern.unit.size - size)
+
+  require 0 < size <= unit.size, unit[..size] == unit[rest..], unit[size..] == unit[..rest]
+
+  claim pattern.letter_at(at) == pattern.letter_at(at + size)
+
+  decreases if at < pattern.start { pattern.start - at + unit.size } else { at - pattern.start }
+
+  if at < pattern.start { rotation_is_period(pattern, size, at + unit.size) }
+  if at >= pattern.start + unit.size { rotation_is_period(pattern, size, at - unit.size) }
+}
+
+// Patterns that share a period, and agree for the whole of one, agree everywhere.
+pub proof fn one_period_decides(a: Pattern, b: Pattern, size: Int, start: Int) {
+  require 0 <= start < start + size <= furthest, a.has_period(size), b.has_period(size)
+  claim a.is_like(b) == every at in start..start + size { a.letter_at(at) == b.letter_at(at) }
+
+  if (every at in start..start + size { a.letter_at(at) == b.letter_at(at) }) {
+    prove every at in 0..furthest { a.letter_at(at) == b.letter_at(at) } by {
+      agree_at(a, b, size, start, at)
+    }
+  }
+}
+
+proof fn agree_at(a: Pattern, b: Pattern, size: Int, start: Int, at: Int) {
+  require 0 <= start < start + size <= furthest, a.has_period(size), b.has_period(size)
+  require 0 <= at < furthest
+  require every i in start..start + size { a.letter_at(i) == b.letter_at(i) }
+  claim a.letter_at(at) == b.letter_at(at)
+  decreases if at < start { start - at + size } else { at - start }
+
+  if at < start { agree_at(a, b, size, start, at + size) }
+  if at >= start + size { agree_at(a, b, size, start, at - size) }
 }
 
 pub spec fn Pattern.matches(self, letters: [u8], start: Int, end: Int) -> Bool {
