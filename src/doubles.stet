@@ -47,7 +47,6 @@ pub fn find(line: Line, added: Map<Text, List<Edit>>, edit reference: Genome) ->
   }
 
   for name, changes in added {
-    invariant identical(reference.sequences, old reference.sequences)
     invariant every source: Source {
       if (old reference).has(source) { reference.has(source) }
     }
@@ -156,7 +155,6 @@ fn shape(change: Edit) -> Shape {
 
   if change.letters.is_empty() { return Shape { growth: change.growth(), inserted: [] } }
   pattern = Pattern { unit: change.letters.lower_ascii(), start: change.span.start }
-  proof repeats.has_own_period(pattern)
   spec size = change.letters.size
   prove every other: Pattern {
     if other.has_period(size) {
@@ -219,7 +217,6 @@ fn pattern_of(change: Edit, name: Str, edit reference: Genome) -> Pattern {
   }
 
   pattern = Pattern { unit: unit.lower_ascii(), start: change.span.start }
-  proof repeats.has_own_period(pattern)
   pattern.simplest()
 }
 
@@ -336,7 +333,6 @@ proof fn same_means_one_shape(letters: [u8], new: Edit, saved: [Edit]) {
 
   if new.growth() > 0 {
     pattern = Pattern { unit: new.letters.lower_ascii(), start: new.span.start }
-    repeats.has_own_period(pattern)
     prove every had in saved {
       if are_same(letters, new, had) { shape(had) == shape(new) }
     } by {
@@ -376,12 +372,8 @@ proof fn same_deletions(letters: [u8], a: Edit, b: Edit, pattern: Pattern) {
 
   size = a.span.size()
   if are_same(letters, a, b) {
-    prove every at in start..end - size {
-      letters[at].lower_ascii() == letters[at + size].lower_ascii()
-    } by {
-      prove edited(letters, [a])[at].lower_ascii() == edited(letters, [b])[at].lower_ascii()
-    }
-
+    // Between the two, one edit has shifted the letters by its size and the other hasn't.
+    prove recur(letters, start, end - size, size)
     spreads(letters, start, end - size, pattern, a.span.start, size)
   }
 }
@@ -397,10 +389,7 @@ proof fn same_insertions(letters: [u8], a: Edit, b: Edit, pattern: Pattern) {
     == (inserts(b, pattern) and has_pattern(letters, start, end, pattern))
 
   (size, longer) = (a.letters.size, edited(letters, [a]))
-  if are_same(letters, a, b) {
-    prove recur(longer, start, end, size)
-    spreads(longer, start, end, pattern, a.span.start, size)
-  }
+  if are_same(letters, a, b) { spreads(longer, start, end, pattern, a.span.start, size) }
 }
 
 // Whether each of these letters is the same as the one that's `size` later, in either case.

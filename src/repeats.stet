@@ -59,8 +59,6 @@ pub fn Pattern.simplest(self) -> Pattern {
   var size: Size = 1
   while size < @unit.size and not @repeats_every(size) { size += 1 }
   simple = Pattern { unit: @first_letters(size), start: 0 }
-  proof has_own_period(self)
-  proof has_own_period(simple)
   proof one_period_decides(simple, self, size, 0)
   simple
 }
@@ -91,8 +89,6 @@ pub spec fn Pattern.is_like(self, other: Pattern) -> Bool {
 pub spec fn Pattern.has_period(self, size: Int) -> Bool {
   every at in 0..furthest - size { @letter_at(at) == @letter_at(at + size) }
 }
-
-pub proof fn has_own_period(pattern: Pattern) { claim pattern.has_period(pattern.unit.size) }
 
 proof fn rotation_is_period(pattern: Pattern, size: Int, at: Int) {
   spec (unit, rest) = (pattern.unit, pattern.unit.size - size)
