@@ -183,7 +183,8 @@ On one machine, packing took about 3 seconds for each billion letters. From a ge
 letters, a short stretch of a line took 10 ms and 13 MB of memory. On a billion letters, reading a
 million VCF records took about 2 seconds and 500 MB, and printing them 1 second and 200 MB. A
 million records in repeats of 60 million letters took 2 seconds to print, and moving one record
-across a billion letters took 6.
+across a billion letters took 6. Adding a million edits to a line with a million took about 2 seconds
+and 550 MB.
 
 ## What's proved
 
@@ -213,9 +214,13 @@ the proved code, and that its answers are printed as they are, is only tested.
 - Checking an edit refuses it exactly when the reference doesn't have its expected letters at that
   place, ignoring case, or it would put back the very letters that are there. A failing disk can stop
   the check too. Which position and letters a refusal names is only tested.
-- New edits are then refused exactly when one is outside its sequence or overlaps another, new or
-  old. Two overlap if they change the same letter, if one inserts inside the other, or if both insert
-  at the same place. Edits that are side by side don't.
+- The next check refuses new edits exactly when one is outside its sequence or overlaps another, new
+  or old. Two overlap if they change the same letter, if one inserts inside the other, or if both
+  insert at the same place. Edits that are side by side don't.
+- An insertion or a deletion is never added if the line's file has the same one, anywhere in its
+  repeat. If one is refused for that, it and the saved edit that's found really are the same. The
+  refusal's words and line number, and that an overlap is reported first, are only tested.
+- Reading an edits file only succeeds if it has at least one edit.
 - The line's file isn't touched until the expected letters have all been checked. Its new contents
   have the old edits and the checked ones, each under its own sequence, and no others. If that file
   loads, it gives those edits, and it only loads with a reference that has the same fingerprint.
@@ -259,6 +264,8 @@ These rules are about the records that are made for one sequence, before they're
   finishes. An insertion just before a region's first letter or after its last doesn't overlap it.
 - A region gets a row in the report exactly when an edit of its own sequence overlaps it, even if its
   size is 0. A region that isn't in the reference is refused.
+- When `touched` succeeds, it has checked at least one region.
+- A region that's read has no control character in its name.
 - A BED line that begins with a sequence's name is never skipped as a comment or a header. The rest
   of reading BED, and the words of a row, are only tested.
 
@@ -270,6 +277,10 @@ These rules are about the records that are made for one sequence, before they're
 - The whole trip through VCF. What's printed is compared with the model, and read back. Thousands of
   ways to edit four letters are read back too, and test/large_vcf.py tries a million records.
 - That moving records is quick. test/large_repeats.py moves a million, by millions of letters each.
+- That looking for doubled edits is quick. test/large_doubles.py adds a million edits to a line with
+  a million, in repeats of 25 million letters.
+- That nothing is saved or printed from a file that's seen to change. Each kind of text is changed in
+  six ways, at each of its command's file operations.
 - That a record which meets a damaged block as it moves prints nothing.
 - Reading FASTA, which is compared with a model too, and splitting the other text files into lines.
   Each is tried with any mix of LF, CR LF and CR, and with a byte-order mark that arrives in pieces.
