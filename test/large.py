@@ -16,6 +16,14 @@ def new_letters(size):
     return "".join(rng.choices("ACGTacgtNnRy", k=size))
 
 
+def leftmost(action, start, letters):
+    """What an edit is once it's moved left, so that two which are the same come out equal."""
+    letters = letters.lower()
+    while action != "substitute" and start > 0 and reference[start - 1].lower() == letters[-1]:
+        start, letters = start - 1, letters[-1] + letters[:-1]
+    return action, start, letters
+
+
 fasta = run("make-up", "--size", "30000000")
 reference = "".join(fasta.splitlines()[1:])
 run("pack", "-", "-o", "ref", text=fasta)
@@ -24,6 +32,7 @@ assert run("extract", "ref") == fasta
 
 # Each step keeps some letters and then makes one edit. A few edits are longer than a block.
 edits, pieces, forward, backward, bed, touched = [], [], {}, {}, [], []
+moved = {}
 at = line_size = 0
 while at < len(reference) - 200_000:
     kept = rng.randint(1, 250)
@@ -39,6 +48,7 @@ while at < len(reference) - 200_000:
     old = rng.choice([str, str.upper, str.lower, str.swapcase])(reference[at:at + size])
     new = "" if action == "delete" else "K" + new_letters(size - 1)
     edits.append(f"{action} chr1:{at + 1} {old} {new}")
+    moved[edits[-1]] = leftmost(action, at, new or old)
     touched.append(f"edit{len(edits)}")
     bed.append(f"chr1\t{at - 1}\t{at + 1}\t{touched[-1]}")
     if action == "substitute":
@@ -55,7 +65,13 @@ while at < len(reference) - 200_000:
 
 line = "".join(pieces) + reference[at:]
 rng.shuffle(edits)
-for half in edits[::2], edits[1::2]:
+
+# Many deletions in runs of N are the same, and those are only accepted in one input.
+halves, half_of = ([], []), {}
+for i, edit in enumerate(edits):
+    halves[half_of.setdefault(moved[edit], i % 2)].append(edit)
+
+for half in halves:
     run("edit", "ref", "-", "-l", "line", text="\n".join(half))
 
 assert run("extract", "ref", "-l", "line", "--raw") == line + "\n"
