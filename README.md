@@ -131,8 +131,8 @@ reference:
 - The letters that REF and ALT share, exactly as typed, are dropped: one at the start, then all at
   the end, then all at the start. What's left is an insertion, a deletion, a substitution, or a
   deletion with an insertion after it.
-- If any record is malformed, doesn't match or overlaps an edit, nothing is saved, and the refusal
-  gives its line number.
+- If any record is malformed, doesn't match, overlaps an edit or is the same as a saved one, nothing
+  is saved, and the refusal gives its line number.
 - A VCF with a header and no records is accepted, and so is one whose records are all skipped. It
   makes an unedited line, or leaves an existing one as it was.
 

@@ -222,6 +222,7 @@ fn updated_line(
   }
 
   // An edit is only refused as doubled if the file has the same one.
+  claim if fails Double(double) { (old reference).sequences.has(double.sequence) }
   claim every before: Line {
     every source: Source {
       if fails Double(double)

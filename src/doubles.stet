@@ -35,6 +35,7 @@ pub fn find(line: Line, added: Map<Text, List<Edit>>, edit reference: Genome) ->
     every change in changes { reference.has_span(name, change.span) }
   }
 
+  claim if succeeds and result is some(double) { added.has(double.sequence) }
   claim every source: Source {
     if succeeds and (old reference).has(source) {
       (saved, new) = (line.edits_of(source.name), added.get(source.name) else [])
