@@ -1,9 +1,9 @@
 // These tests run the real main on a simulated machine.
+import sim
 import server/scenarios {
   CommandResult, check_all_or_nothing, check_concurrent, main_host, read_file, read_file_bytes,
   run_command, start_command, write_file,
 }
-import sim
 import ./model { Model, Sequence }
 
 //                     1234567890123456789012
@@ -366,8 +366,7 @@ fn expect_vcf(models: [Model]) {
     return
   }
 
-  top = "##fileformat=VCFv4.2\n##contig=<ID=s,length=10>\n##contig=<ID=t,length=6>\n"
-  expect outcome == prints(top + sites(models.flat_map(line => line.records())))
+  expect outcome == prints_vcf([("s", 10), ("t", 6)], models.flat_map(line => line.records()))
   expect_round_trip("ref")
 }
 
@@ -585,6 +584,13 @@ test "every command reaches a sequence, whatever its name" (first: NamePart, res
 const golden_reference: [u8] = embed "golden/sample.ref"
 const golden_line: [u8] = embed "golden/sample.line"
 
+// The packed sample, with a bit flipped in the byte that holds chr2's four letters.
+fn damaged_in_chr2() -> List<u8> {
+  var damaged = copy golden_reference
+  damaged[65] ^= 1
+  damaged
+}
+
 test "files that are already saved still give the same letters" with scenarios {
   with_sample(() => {
     write_file("old", golden_reference)
@@ -598,9 +604,7 @@ test "files that are already saved still give the same letters" with scenarios {
 
 test "a damaged block stops extract and edit, and no wrong letter gets out" with scenarios {
   with_line(() => {
-    var damaged = copy golden_reference
-    damaged[65] ^= 1  // This byte holds chr2's four letters.
-    write_file("ref", damaged)
+    write_file("ref", damaged_in_chr2())
     before = read_file_bytes("line")
     error = stops(3, "ref is damaged near chr2:1")
     expect run_command("extract ref -l line --raw")
@@ -906,6 +910,8 @@ test "pack refuses a second byte-order mark, part of one, or one after the start
   })
 }
 
+const crop_sizes: List<(Text, Int)> = [("chr1", 22), ("chr2", 10)]
+
 // Runs a test on a machine that also has the reference `crop`.
 fn with_crop(scene: fn()) {
   with_sample(() => {
@@ -940,6 +946,12 @@ const phased_calls = tabbed("""
 fn sites(records: [Text]) -> Text {
   rows = records.map(record => tabbed("{record} . PASS ."))
   tabbed("#CHROM POS ID REF ALT QUAL FILTER INFO") + rows.join("")
+}
+
+// What `edits --vcf` prints, given the name and size of each of the reference's sequences.
+fn prints_vcf(sizes: [(Text, Int)], records: [Text]) -> CommandResult {
+  contigs = sizes.map(((name, size)) => "##contig=<ID={name},length={size}>\n").join("")
+  prints("##fileformat=VCFv4.2\n{contigs}{sites(records)}")
 }
 
 fn skips(count: Str) -> CommandResult { CommandResult { stderr: "cropgen: skipped {count}\n" } }
@@ -1064,19 +1076,13 @@ test "a VCF is saved whole or not at all, even beside another run" with scenario
   })
 }
 
-// What `edits --vcf` prints for a line of `crop`.
-fn crop_vcf(records: [Text]) -> Text {
-  "##fileformat=VCFv4.2\n##contig=<ID=chr1,length=22>\n##contig=<ID=chr2,length=10>\n"
-    + sites(records)
-}
-
 test "a line's edits are printed as VCF" with scenarios {
   with_dwarf(() => {
     expect run_command("edit crop - --vcf --haplotype 2 -l dwarf", input: phased_calls)
       == skips("1 record")
-    expect run_command("edits crop --vcf -l dwarf") == prints(crop_vcf([
+    expect run_command("edits crop --vcf -l dwarf") == prints_vcf(crop_sizes, [
       "chr1 2 . C G", "chr1 4 . Tac T", "chr1 17 . GT A", "chr2 1 . GCA C", "chr2 8 . T Tgg",
-    ]))
+    ])
   })
 }
 
@@ -1094,7 +1100,7 @@ test "edits side by side make one record, which gains a letter if a side is empt
 
   with_crop(() => {
     expect run_command("edit crop - -l line", input: edits) == CommandResult {}
-    expect run_command("edits crop --vcf -l line") == prints(crop_vcf([record]))
+    expect run_command("edits crop --vcf -l line") == prints_vcf(crop_sizes, [record])
   })
 }
 
@@ -1102,17 +1108,15 @@ test "edits that cancel out make no record" with scenarios {
   edits = "delete chr2:2 C\ninsert-before chr2:2 C C"
   with_crop(() => {
     make_unedited("crop", "unedited")
-    expect run_command("edits crop --vcf -l unedited") == prints(crop_vcf([]))
+    expect run_command("edits crop --vcf -l unedited") == prints_vcf(crop_sizes, [])
     expect run_command("edit crop - -l line", input: edits) == CommandResult {}
-    expect run_command("edits crop --vcf -l line") == prints(crop_vcf([]))
+    expect run_command("edits crop --vcf -l line") == prints_vcf(crop_sizes, [])
   })
 }
 
 test "no VCF is printed if a sequence has no letters left, or a block is damaged" with scenarios {
   with_line(() => {
-    var damaged = copy golden_reference
-    damaged[65] ^= 1  // This byte holds chr2's four letters.
-    write_file("bad", damaged)
+    write_file("bad", damaged_in_chr2())
     expect run_command("edit ref - -l line", input: "delete chr2:1 GG") == CommandResult {}
     expect run_command("edits bad --vcf -l line") == stops(3, "bad is damaged near chr2:1")
 
@@ -1161,6 +1165,8 @@ test "every line of a short sequence comes back from its VCF" with scenarios {
   })
 }
 
+const repeats_sizes: List<(Text, Int)> = [("chr1", 36), ("chr2", 15)]
+
 // Runs a test on a machine that also has the reference `repeats`.
 fn with_repeats(scene: fn()) {
   with_sample(() => {
@@ -1169,11 +1175,6 @@ fn with_repeats(scene: fn()) {
     expect run_command("pack - -o repeats", input: fasta) == CommandResult {}
     scene()
   })
-}
-
-fn repeats_vcf(records: [Text]) -> Text {
-  "##fileformat=VCFv4.2\n##contig=<ID=chr1,length=36>\n##contig=<ID=chr2,length=15>\n"
-    + sites(records)
 }
 
 test "insertions and deletions are printed at the left end of their repeat" with scenarios {
@@ -1188,10 +1189,10 @@ test "insertions and deletions are printed at the left end of their repeat" with
       substitute chr2:13 GG AG
       """)
       == CommandResult {}
-    expect run_command("edits repeats --vcf -l line") == prints(repeats_vcf([
+    expect run_command("edits repeats --vcf -l line") == prints_vcf(repeats_sizes, [
       "chr1 2 . CA C", "chr1 10 . C CTG", "chr1 19 . Tcag T", "chr1 30 . CN C", "chr2 1 . ATA A",
       "chr2 9 . C CCG", "chr2 13 . GG AG",
-    ]))
+    ])
     expect run_command("to-line repeats chr1:3 chr1:6 -l line")
       == prints("chr1:3\tchr1:3\tunchanged\nchr1:6\t-\tdeleted\n")
     expect run_command("to-reference repeats chr1:3 chr1:10 chr1:16 -l line")
@@ -1206,9 +1207,9 @@ test "a record that's read keeps its place, and only moves when it's printed" wi
   with_repeats(() => {
     input = sites(["chr1 4 . A AAA", "chr1 13 . TGT T", "chr1 35 . AC A", "chr2 6 . T TAT"])
     expect run_command("edit repeats - --vcf -l line", input: input) == CommandResult {}
-    expect run_command("edits repeats --vcf -l line") == prints(repeats_vcf([
+    expect run_command("edits repeats --vcf -l line") == prints_vcf(repeats_sizes, [
       "chr1 2 . C CAA", "chr1 10 . CTG C", "chr1 35 . AC A", "chr2 1 . A ATA",
-    ]))
+    ])
     expect run_command("edits repeats -l line") == prints("""
       insertion of 2 letters after chr1:4\tAA
       deletion of chr1:14-15
@@ -1223,7 +1224,7 @@ test "a record that's read keeps its place, and only moves when it's printed" wi
 fn expect_moved(edits: Str, records: [Text]) {
   with_repeats(() => {
     expect run_command("edit repeats - -l line", input: edits) == CommandResult {}
-    expect run_command("edits repeats --vcf -l line") == prints(repeats_vcf(records))
+    expect run_command("edits repeats --vcf -l line") == prints_vcf(repeats_sizes, records)
     expect_round_trip("repeats")
   })
 }
@@ -1335,15 +1336,15 @@ test "no VCF is printed if a record would move into a damaged block" with scenar
   })
 }
 
-// Runs a test on a machine that also has the reference `crop`, and its line `dwarf` with edits in
-// three repeats.
-fn with_edited_repeats(scene: fn()) {
+// Runs a test on a machine that also has the reference `tandem`, and its line `indels`, which
+// inserts or deletes in three repeats.
+fn with_indels(scene: fn()) {
   with_sample(() => {
     //              1234567890123456789
     fasta = ">chr1\nGCAAAATCGCtgtgtgACT\n>chr2\nGCAAAAT\n"
     edits = "delete chr1:6 A\ninsert-after chr1:16 G TG\ndelete chr2:4 A\ndelete chr2:6 A\n"
-    expect run_command("pack - -o crop", input: fasta) == CommandResult {}
-    expect run_command("edit crop - -l dwarf", input: edits) == CommandResult {}
+    expect run_command("pack - -o tandem", input: fasta) == CommandResult {}
+    expect run_command("edit tandem - -l indels", input: edits) == CommandResult {}
     scene()
   })
 }
@@ -1367,11 +1368,11 @@ test "an edit that the line has elsewhere in its repeat is refused" with scenari
     ),
   )
 
-  with_edited_repeats(() => {
-    before = read_file_bytes("dwarf")
-    expect run_command("edit crop - -l dwarf {option}", input: input) == stops(1, reason)
-    expect read_file_bytes("dwarf") == before
-    expect run_command("extract crop -l dwarf")
+  with_indels(() => {
+    before = read_file_bytes("indels")
+    expect run_command("edit tandem - -l indels {option}", input: input) == stops(1, reason)
+    expect read_file_bytes("indels") == before
+    expect run_command("extract tandem -l indels")
       == prints(">chr1\nGCAAATCGCtgtgtgTGACT\n>chr2\nGCAAT\n")
   })
 }
@@ -1385,8 +1386,8 @@ test "an overlap is reported first, even if an edit is also doubled" with scenar
     ),
   )
 
-  with_edited_repeats(() => {
-    expect run_command("edit crop - -l dwarf", input: input) == stops(1, reason)
+  with_indels(() => {
+    expect run_command("edit tandem - -l indels", input: input) == stops(1, reason)
   })
 }
 
@@ -1443,13 +1444,13 @@ test "of two runs at once that add one edit in different places, one is refused"
 
 test "empty input doesn't pass for no touched region, or make an unedited line" with scenarios {
   (command, input, reason) = each(
-    ("touched crop - -l dwarf", "", "there are no regions to check"),
-    ("touched crop - -l dwarf", "track name=genes\n", "there are no regions to check"),
-    ("edit crop - -l new", "", "there are no edits to add"),
-    ("edit crop - -l dwarf", "# planned edits\n\n", "there are no edits to add"),
+    ("touched tandem - -l indels", "", "there are no regions to check"),
+    ("touched tandem - -l indels", "track name=genes\n", "there are no regions to check"),
+    ("edit tandem - -l new", "", "there are no edits to add"),
+    ("edit tandem - -l indels", "# planned edits\n\n", "there are no edits to add"),
   )
 
-  with_edited_repeats(() => {
+  with_indels(() => {
     before = all_files()
     expect run_command(command, input: input) == stops(1, reason)
     expect all_files() == before
@@ -1572,8 +1573,8 @@ fn take_output() -> List<u8>? { main_host().edit_disk(disk => disk.files.swap_re
 
 test "a region whose name has an escape is refused, whether or not it's touched" with scenarios {
   bed = "chr1\t4\t7\tplant height\nchr1\t{each(4, 17)}\t19\tcolor\u{1b}[1A\n"
-  with_edited_repeats(() => {
-    expect run_command("touched crop - -l dwarf", input: bed)
+  with_indels(() => {
+    expect run_command("touched tandem - -l indels", input: bed)
       == stops(1, "line 2: the name has a control character")
   })
 }
