@@ -5,33 +5,16 @@ import server/scenarios {
   run_command, start_command, write_file,
 }
 import ./model { Model, Sequence }
-
-//                     1234567890123456789012
-const sample = ">chr1\nACGTacgtNNnnRYACGTACGT\n>chr2 the short one\nGGCC\n"
-
-// Runs a test on a machine that has the sample, as the text `fasta` and packed as `ref`.
-fn with_sample(scene: fn()) {
-  scenarios.run(main, autostart: false, files: [("fasta", sample)], () => {
-    expect run_command("pack fasta -o ref") == CommandResult {}
-    scene()
-  })
+import ./command_tests/helpers { all_files, prints, run_slowly, skips, stops, take_output }
+import ./command_tests/samples {
+  calls, crop_sizes, damaged_in_chr2, golden_line, golden_reference, phased_calls, sample,
+  sample_edits, with_crop, with_dwarf, with_indels, with_line, with_sample,
 }
+import ./command_tests/vcf_helpers { expect_round_trip, make_unedited, prints_vcf, sites, tabbed }
 
-fn prints(text: Str) -> CommandResult { CommandResult { stdout: text } }
-
-fn stops(exit_code: Int, message: Str) -> CommandResult {
-  CommandResult { exit_code, stderr: "cropgen: {message}\n" }
-}
-
-// The fake disk goes on listing a removed file, under a key that starts with a zero byte.
-fn all_files() -> Map<Text, List<u8>> {
-  var files = main_host().edit_disk(disk => copy disk.files)
-  files.retain((name, _) => not name.starts_with("\u{0}"))
-  files
-}
-
-fn make_unedited(reference: Str, line: Str) {
-  expect run_command("edit {reference} - --vcf -l {line}", input: sites([])) == CommandResult {}
+// Runs a test on a machine that has the program and these files.
+pub fn with_files(files: [(Str, [u8])], scene: fn()) {
+  scenarios.run(main, autostart: false, files: files, scene)
 }
 
 test "a made-up genome depends on its seed, and comes back from packing" with scenarios {
@@ -166,24 +149,6 @@ test "a region that isn't there is refused, and nothing is printed" with scenari
       == stops(1, "chr2:5 is past the end: chr2 has 4 letters")
     expect run_command("extract ref chr2:0-2")
       == stops(1, "chr2:0-2 isn't a region such as chr1:5-8, counted from 1")
-  })
-}
-
-//   reference   ACGT..acgtNNnnRYACGTACGT
-//   line        ATGTggac----nnRYACGTACGTNN
-const sample_edits = """
-  # in no particular order
-  delete chr1:7 gtNN
-  substitute chr1:2 C T
-  insert-after chr1:22 T NN
-  insert-before chr1:5 a gg
-  """
-
-// Runs a test on a machine that also has the edits above, in the line `line`.
-fn with_line(scene: fn()) {
-  with_sample(() => {
-    expect run_command("edit ref - --line line", input: sample_edits) == CommandResult {}
-    scene()
   })
 }
 
@@ -324,7 +289,7 @@ test "a whole sequence can be deleted" with scenarios {
 
 test "a line matches the model, whatever edits are tried" (steps: List<model.Step>) with scenarios {
   fasta = Sequence.all.map(sequence => ">{sequence.name}\n{sequence.reference}\n").join("")
-  scenarios.run(main, autostart: false, files: [("fasta", fasta)], () => {
+  with_files([("fasta", fasta)], () => {
     expect run_command("pack fasta -o ref") == CommandResult {}
     make_unedited("ref", "line")
     var models = Sequence.all.map(sequence => Model.new(sequence))
@@ -368,21 +333,6 @@ fn expect_vcf(models: [Model]) {
 
   expect outcome == prints_vcf([("s", 10), ("t", 6)], models.flat_map(line => line.records()))
   expect_round_trip("ref")
-}
-
-// The VCF of `line` has no letter in two records, and makes a new line with the same letters.
-fn expect_round_trip(reference: Str) {
-  vcf = run_command("edits {reference} --vcf -l line").stdout
-  expect run_command("edit {reference} - --vcf -l again", input: vcf) == CommandResult {}
-  expect run_command("extract {reference} -l again") == run_command("extract {reference} -l line")
-
-  var ends = Map<Text, Int>()
-  for row in vcf.lines() {
-    [name, position, _, original, ..] = row.split('\t').list() else continue
-    first = position.to_int() else continue
-    expect first >= (ends.get(name) else 1)
-    ends[name] = first + original.size
-  }
 }
 
 fn expect_every_stretch(line: Model) {
@@ -578,17 +528,6 @@ test "every command reaches a sequence, whatever its name" (first: NamePart, res
         == stops(1, "line 1: expected a sequence, a start and an end that isn't before it")
     }
   })
-}
-
-// The first version of the program wrote these, from `sample` and `sample_edits`.
-const golden_reference: [u8] = embed "golden/sample.ref"
-const golden_line: [u8] = embed "golden/sample.line"
-
-// The packed sample, with a bit flipped in the byte that holds chr2's four letters.
-fn damaged_in_chr2() -> List<u8> {
-  var damaged = copy golden_reference
-  damaged[65] ^= 1
-  damaged
 }
 
 test "files that are already saved still give the same letters" with scenarios {
@@ -850,19 +789,6 @@ test "pack skips a byte-order mark at the start, but not among the letters" with
   })
 }
 
-// Runs a command whose input arrives in pieces, each after it has read the one before.
-fn run_slowly(command: Str, input: [u8], piece_size: Int) -> CommandResult {
-  running = start_command(command)
-  for piece in input.chunks(piece_size) {
-    running.type_bytes(piece)
-    if running.wait_for_exit(1s) is not none { break }
-  }
-
-  running.close_input()
-  exit_code = running.wait_for_exit(1s) else panic("its input has ended")
-  CommandResult { exit_code, stdout: running.stdout(), stderr: running.stderr() }
-}
-
 test "a byte-order mark changes nothing that pack does, however it arrives" with scenarios {
   fasta = each(sample, "A", "ACGT", "\r\n>a\rAC", " AC", "", ">", ">a\nAU")
   with_sample(() => {
@@ -907,61 +833,6 @@ test "pack refuses a second byte-order mark, part of one, or one after the start
         == stops(1, "line {line_number}: the byte 0xef isn't a DNA letter")
       expect read_file_bytes("bad") is none
     }
-  })
-}
-
-const crop_sizes: List<(Text, Int)> = [("chr1", 22), ("chr2", 10)]
-
-// Runs a test on a machine that also has the reference `crop`.
-fn with_crop(scene: fn()) {
-  with_sample(() => {
-    fasta = ">chr1\nACGTacgtNNnnRYACGTACGT\n>chr2\nGCAAAATTGC\n"
-    expect run_command("pack - -o crop", input: fasta) == CommandResult {}
-    scene()
-  })
-}
-
-fn tabbed(text: Str) -> Text { text.replace(" ", "\t") + "\n" }
-
-const calls = tabbed("""
-  ##fileformat=VCFv4.2
-  #CHROM POS ID REF ALT QUAL FILTER INFO FORMAT tall dwarf
-  chr1 2 . C T,G 60 PASS DP=21 GT:DP 1/1:9 2/2:12
-  chr1 4 rs1 TAC T 60 PASS . GT 0/1 1|1
-  chr1 15 . A C 3 LowQual . GT 0/0 0/1
-  chr1 16 . CGT CA . . . GT 0/0 1
-  chr1 21 . G <DEL> 60 PASS . GT 1/1 ./.
-  chr2 2 . CAA C,CA 60 PASS . GT 1/1 2/2
-  """)
-
-const phased_calls = tabbed("""
-  ##fileformat=VCFv4.2
-  #CHROM POS ID REF ALT QUAL FILTER INFO FORMAT dwarf
-  chr2 8 . T Tgg . PASS . GT 1/1
-  chr2 1 . GC C . PASS . GT 0|1
-  chr2 10 . C A . PASS . GT 1|0
-  """)
-
-// A VCF with no samples, whose records start on line 2.
-fn sites(records: [Text]) -> Text {
-  rows = records.map(record => tabbed("{record} . PASS ."))
-  tabbed("#CHROM POS ID REF ALT QUAL FILTER INFO") + rows.join("")
-}
-
-// What `edits --vcf` prints, given the name and size of each of the reference's sequences.
-fn prints_vcf(sizes: [(Text, Int)], records: [Text]) -> CommandResult {
-  contigs = sizes.map(((name, size)) => "##contig=<ID={name},length={size}>\n").join("")
-  prints("##fileformat=VCFv4.2\n{contigs}{sites(records)}")
-}
-
-fn skips(count: Str) -> CommandResult { CommandResult { stderr: "cropgen: skipped {count}\n" } }
-
-// Runs a test on a machine that also has `calls` in the line `dwarf`.
-fn with_dwarf(scene: fn()) {
-  with_crop(() => {
-    write_file("calls", calls)
-    expect run_command("edit crop calls --vcf --sample dwarf -l dwarf") == skips("2 records")
-    scene()
   })
 }
 
@@ -1336,19 +1207,6 @@ test "no VCF is printed if a record would move into a damaged block" with scenar
   })
 }
 
-// Runs a test on a machine that also has the reference `tandem`, and its line `indels`, which
-// inserts or deletes in three repeats.
-fn with_indels(scene: fn()) {
-  with_sample(() => {
-    //              1234567890123456789
-    fasta = ">chr1\nGCAAAATCGCtgtgtgACT\n>chr2\nGCAAAAT\n"
-    edits = "delete chr1:6 A\ninsert-after chr1:16 G TG\ndelete chr2:4 A\ndelete chr2:6 A\n"
-    expect run_command("pack - -o tandem", input: fasta) == CommandResult {}
-    expect run_command("edit tandem - -l indels", input: edits) == CommandResult {}
-    scene()
-  })
-}
-
 test "an edit that the line has elsewhere in its repeat is refused" with scenarios {
   (option, input, reason) = each(
     (
@@ -1567,9 +1425,6 @@ test "text that changes is read wholly before or after that, or else is an error
     expect seen == [from_after, (error, none), from_before]
   })
 }
-
-// Removes the file `new`, and returns what it held.
-fn take_output() -> List<u8>? { main_host().edit_disk(disk => disk.files.swap_remove("new")) }
 
 test "a region whose name has an escape is refused, whether or not it's touched" with scenarios {
   bed = "chr1\t4\t7\tplant height\nchr1\t{each(4, 17)}\t19\tcolor\u{1b}[1A\n"
