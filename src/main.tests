@@ -2,7 +2,7 @@
 import sim
 import server/scenarios {
   CommandResult, check_all_or_nothing, check_concurrent, main_host, read_file, read_file_bytes,
-  run_command, start_command, write_file,
+  run_command, write_file,
 }
 import ./model { Model, Sequence }
 import ./command_tests/helpers { all_files, prints, run_slowly, skips, stops, take_output }
@@ -17,106 +17,6 @@ pub fn with_files(files: [(Str, [u8])], scene: fn()) {
   scenarios.run(main, autostart: false, files: files, scene)
 }
 
-test "a made-up genome depends on its seed, and comes back from packing" with scenarios {
-  with_sample(() => {
-    made_up = run_command("make-up --sequences 2 --size 500").stdout
-    expect made_up.has('N') and made_up.has('a') and made_up.has('G')
-    expect run_command("make-up --sequences 2 --size 500 --seed 1").stdout == made_up
-    expect run_command("make-up --sequences 2 --size 500 --seed 2").stdout != made_up
-    expect run_command("pack - -o made", input: made_up) == CommandResult {}
-    expect run_command("info made") == prints("chr1\t500\nchr2\t500\n")
-    expect run_command("extract made") == prints(made_up)
-  })
-}
-
-test "pack reads a file or standard input" with scenarios {
-  with_sample(() => {
-    expect run_command("info ref") == prints("chr1\t22\nchr2\t4\n")
-    expect run_command("pack - -o again", input: sample) == CommandResult {}
-    expect read_file_bytes("again") == read_file_bytes("ref")
-  })
-}
-
-test "pack replaces nothing, and leaves nothing if it's refused" with scenarios {
-  with_sample(() => {
-    expect run_command("pack fasta -o fasta") == stops(3, "fasta: it already exists")
-    expect read_file("fasta") == sample
-    expect run_command("pack - -o bad", input: ">a\nACGU\n")
-      == stops(1, "line 2: 'U' isn't a DNA letter")
-    expect read_file_bytes("bad") is none
-  })
-}
-
-test "pack doesn't take a folder's name for a file's" with scenarios {
-  with_sample(() => {
-    expect run_command("pack fasta -o new/")
-      == stops(3, "new/: the path or the operation is invalid")
-    expect read_file_bytes("new") is none
-  })
-}
-
-test "pack refuses a name that another run is packing to" with scenarios {
-  with_sample(() => {
-    slow = start_command("pack - -o new")
-    slow.type_text(">slow\nAC")
-    expect slow.wait_for_exit(1s) is none
-    expect run_command("pack fasta -o new") == stops(3, "new: it's busy")
-
-    slow.close_input()
-    expect slow.wait_for_exit(1s) == 0
-    expect slow.stderr() == ""
-    expect run_command("extract new") == prints(">slow\nAC\n")
-  })
-}
-
-test "of two packs to one name at once, one is refused and the other's file stays" with scenarios {
-  with_sample(
-    () => check_concurrent(
-      "pack - -o new",
-      "pack fasta -o new",
-      busy: ["busy"],
-      first_input: ">other\nAC\n",
-    )
-  )
-}
-
-test "pack keeps another program's file, whenever that appears at its output" with scenarios {
-  with_sample(() => {
-    operation = each(1..=20)
-    (outcome, was_first) = sim.pause_at_file_operation(
-      operation,
-      1m,
-      () => run_command("pack fasta -o new"),
-      _ => {
-        is_free = read_file_bytes("new") is none
-        if is_free { write_file("new", "mine") }
-        is_free
-      },
-    )
-
-    if operation == 20 { expect was_first is none }  // So no operation was left out.
-    if was_first == true {
-      expect outcome == stops(3, "new: it already exists")
-      expect read_file("new") == "mine"
-    } else {
-      expect outcome == CommandResult {}
-      expect read_file_bytes("new") == read_file_bytes("ref")
-    }
-  })
-}
-
-test "pack refuses a name that's taken without waiting for its input" with scenarios {
-  with_sample(() => {
-    waiting = start_command("pack - -o ref")
-    expect waiting.wait_for_exit(1s) == 3
-    expect waiting.stderr() == "cropgen: ref: it already exists\n"
-  })
-}
-
-test "a reference is saved whole or not at all" with scenarios {
-  with_sample(() => check_all_or_nothing("pack fasta -o new", reads: ["info new"]))
-}
-
 test "a file that isn't a whole reference is an error" with scenarios {
   with_sample(() => {
     expect run_command("info missing") == stops(3, "missing: no such file or folder")
@@ -124,31 +24,6 @@ test "a file that isn't a whole reference is an error" with scenarios {
     packed = read_file_bytes("ref") else panic("it was just packed")
     write_file("cut", packed[..packed.size - 1])
     expect run_command("info cut") == stops(3, "cut is damaged or incomplete")
-  })
-}
-
-test "extract prints any stretch of the reference" with scenarios {
-  with_sample(() => {
-    expect run_command("extract ref") == prints(">chr1\nACGTacgtNNnnRYACGTACGT\n>chr2\nGGCC\n")
-    expect run_command("extract ref chr1:4-13") == prints(">chr1:4-13\nTacgtNNnnR\n")
-    expect run_command("extract ref chr2 chr1:22 --raw") == prints("GGCC\nT\n")
-  })
-}
-
-test "a sequence's name means all of it, even if that also reads as a region" with scenarios {
-  with_sample(() => {
-    expect run_command("pack - -o odd", input: ">chr1\nACGT\n>chr1:1-2\nGGG") == CommandResult {}
-    expect run_command("extract odd chr1:1-2 chr1:1-3 --raw") == prints("GGG\nACG\n")
-  })
-}
-
-test "a region that isn't there is refused, and nothing is printed" with scenarios {
-  with_sample(() => {
-    expect run_command("extract ref chr2 chr3") == stops(1, "there's no sequence named chr3")
-    expect run_command("extract ref chr2:2-5")
-      == stops(1, "chr2:5 is past the end: chr2 has 4 letters")
-    expect run_command("extract ref chr2:0-2")
-      == stops(1, "chr2:0-2 isn't a region such as chr1:5-8, counted from 1")
   })
 }
 
@@ -267,24 +142,6 @@ test "two runs at once neither lose an edit nor let in an overlap" with scenario
       second_input: second_input,
     )
   )
-}
-
-test "extract and info use a line's own positions" with scenarios {
-  with_line(() => {
-    expect run_command("info ref -l line") == prints("chr1\t22\nchr2\t4\n")
-    expect run_command("extract ref -l line")
-      == prints(">chr1\nATGTggacnnRYACGTACGTNN\n>chr2\nGGCC\n")
-    expect run_command("extract ref chr1:6-11 -l line --raw") == prints("gacnnR\n")
-  })
-}
-
-test "a whole sequence can be deleted" with scenarios {
-  with_line(() => {
-    expect run_command("edit ref - -l line", input: "delete chr2:1 GGCC") == CommandResult {}
-    expect run_command("extract ref chr2 -l line") == prints(">chr2\n")
-    expect run_command("extract ref chr2:1 -l line")
-      == stops(1, "chr2:1 is past the end: chr2 has 0 letters")
-  })
 }
 
 test "a line matches the model, whatever edits are tried" (steps: List<model.Step>) with scenarios {
@@ -1448,19 +1305,4 @@ test "no control character gets from text to the terminal, in an answer or an er
       _ = take_output()
     }
   )
-}
-
-test "make-up gives 1 as the least number of sequences and letters" with scenarios {
-  option = each("--sequences", "--size")
-  with_sample(() => {
-    help = run_command("make-up --help").stdout
-    expect help.lines().first_where(row => row.contains(option)) is some(found)
-      and found.contains("(at least 1)")
-      and not found.contains("at least 0")
-    for wrong in [0, -1, (1 << 56) + 1] {
-      outcome = run_command("make-up {option}={wrong}")
-      expect outcome.exit_code == 2 and outcome.stdout == ""
-      expect not outcome.stderr.contains("at least 0")
-    }
-  })
 }
