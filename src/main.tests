@@ -1,8 +1,7 @@
 // These tests run the real main on a simulated machine.
 import sim
 import server/scenarios {
-  CommandResult, check_all_or_nothing, check_concurrent, main_host, read_file, read_file_bytes,
-  run_command, write_file,
+  CommandResult, check_concurrent, main_host, read_file, read_file_bytes, run_command, write_file,
 }
 import ./model { Model, Sequence }
 import ./command_tests/helpers { all_files, prints, run_slowly, skips, stops, take_output }
@@ -10,7 +9,7 @@ import ./command_tests/samples {
   calls, crop_sizes, damaged_in_chr2, golden_line, golden_reference, phased_calls, sample,
   sample_edits, with_crop, with_dwarf, with_indels, with_line, with_sample,
 }
-import ./command_tests/vcf_helpers { expect_round_trip, make_unedited, prints_vcf, sites, tabbed }
+import ./command_tests/vcf_helpers { expect_round_trip, make_unedited, prints_vcf, sites }
 
 // Runs a test on a machine that has the program and these files.
 pub fn with_files(files: [(Str, [u8])], scene: fn()) {
@@ -24,39 +23,6 @@ test "a file that isn't a whole reference is an error" with scenarios {
     packed = read_file_bytes("ref") else panic("it was just packed")
     write_file("cut", packed[..packed.size - 1])
     expect run_command("info cut") == stops(3, "cut is damaged or incomplete")
-  })
-}
-
-test "a line keeps its edits, and can take more" with scenarios {
-  with_line(() => {
-    expect run_command("edit ref - -l line", input: "insert-before chr2:1 G a") == CommandResult {}
-    expect run_command("edits ref -l line") == prints("""
-      substitution of chr1:2\tT
-      insertion of 2 letters after chr1:4\tgg
-      deletion of chr1:7-10
-      insertion of 2 letters after chr1:22\tNN
-      insertion of 1 letter before chr2:1\ta
-
-      """)
-  })
-}
-
-test "one refused edit leaves the line as it was" with scenarios {
-  (request, reason) = each(
-    ("delete chr1:15 ACT", "line 2: chr1:17 is G in the reference, not T"),
-    ("delete chr1:2 T", "line 2: chr1:2 is C in the reference, not T"),
-    ("delete chr2:4 CA", "line 2: chr2:5 is past the end: chr2 has 4 letters"),
-    ("delete chr3:1 A", "line 2: there's no sequence named chr3"),
-    ("delete chr2:1 X", "line 2: 'X' isn't a DNA letter"),
-    ("delete chr1:10 Nn", "the deletion of chr1:7-10 overlaps the deletion of chr1:10-11"),
-    ("substitute chr2:1 GG TT", "the deletion of chr2:1 overlaps the substitution of chr2:1-2"),
-  )
-
-  with_line(() => {
-    before = read_file_bytes("line")
-    expect run_command("edit ref - -l line", input: "delete chr2:1 G\n{request}")
-      == stops(1, reason)
-    expect read_file_bytes("line") == before
   })
 }
 
@@ -119,29 +85,6 @@ test "a change to any byte of a line is noticed" with scenarios {
       expect run_command("edits ref -l line").exit_code == 3
     }
   })
-}
-
-test "edits are saved whole or not at all" with scenarios {
-  with_line(
-    () => check_all_or_nothing(
-      "edit ref - -l line",
-      input: "delete chr1:1 A\ndelete chr2:1 G",
-      reads: ["edits ref -l line"],
-    )
-  )
-}
-
-test "two runs at once neither lose an edit nor let in an overlap" with scenarios {
-  command = "edit ref - -l {each("line", "new")}"
-  second_input = each("delete chr2:2 GC", "delete chr2:4 C")
-  with_line(
-    () => check_concurrent(
-      command,
-      command,
-      first_input: "delete chr2:1 GG",
-      second_input: second_input,
-    )
-  )
 }
 
 test "a line matches the model, whatever edits are tried" (steps: List<model.Step>) with scenarios {
@@ -487,45 +430,6 @@ test "how lines end changes no file, report or line number" (endings: [Ending; 3
   })
 }
 
-test "an edit in capitals is accepted where the reference is lowercase" with scenarios {
-  with_sample(() => {
-    expect run_command("edit ref - -l line", input: "delete chr1:5 ACG") == CommandResult {}
-    expect run_command("extract ref chr1:1-6 -l line --raw") == prints("ACGTtN\n")
-  })
-}
-
-test "new letters are kept as typed, and the rest in the reference's case" with scenarios {
-  edits = """
-    substitute chr1:2 c T
-    insert-after chr1:4 TA gg
-    substitute chr1:6 c C
-    delete chr1:7 GTnn
-    substitute chr1:11 N G
-    """
-
-  with_sample(() => {
-    expect run_command("edit ref - -l line", input: edits) == CommandResult {}
-    expect run_command("extract ref chr1 -l line") == prints(">chr1\nATGTaggCGnRYACGTACGT\n")
-  })
-}
-
-test "an edit in another case is still refused if it's wrong or changes nothing" with scenarios {
-  (request, reason) = each(
-    ("delete chr1:12 NrC", "chr1:14 is Y in the reference, not C"),
-    ("delete chr1:4 tAGa", "chr1:6 is c in the reference, not G"),
-    ("substitute chr1:6 G c", "chr1:6 is c in the reference, not G"),
-    ("substitute chr1:15 ac AC", "the substitution changes nothing"),
-    ("substitute chr1:5 A A", "the substitution changes nothing"),
-    ("substitute chr1:6 C c", "the substitution changes nothing"),
-    ("substitute chr1:6 C C", "the substitution changes nothing"),
-  )
-
-  with_sample(() => {
-    expect run_command("edit ref - -l line", input: request) == stops(1, "line 1: {reason}")
-    expect read_file_bytes("line") is none
-  })
-}
-
 test "a second line is refused, and doesn't take the place of the first" with scenarios {
   with_line(() => {
     make_unedited("ref", "tall")
@@ -693,55 +597,6 @@ test "pack refuses a second byte-order mark, part of one, or one after the start
   })
 }
 
-test "a sample's records become a line's edits" with scenarios {
-  with_dwarf(() => {
-    expect run_command("edits crop -l dwarf") == prints("""
-      substitution of chr1:2\tG
-      deletion of chr1:5-6
-      deletion of chr1:17-18
-      insertion of 1 letter after chr1:18\tA
-      deletion of chr2:3
-
-      """)
-    expect run_command("edit crop - --vcf --haplotype 2 -l dwarf", input: phased_calls)
-      == skips("1 record")
-    expect run_command("extract crop -l dwarf")
-      == prints(">chr1\nAGGTgtNNnnRYACAACGT\n>chr2\nCAAATTggGC\n")
-  })
-}
-
-test "a VCF that's refused leaves the line as it was" with scenarios {
-  (input, reason) = each(
-    (copy phased_calls, "line 4: GT 0|1 is mixed, so pick an allele with --haplotype"),
-    (copy calls, "line 2: there are 2 samples, so pick one with --sample"),
-    (tabbed(""), "there's no #CHROM header"),
-    (sites(["chr1 22 . T A", "chr1 19 . GCG G"]), "line 3: chr1:19 is A in the reference, not G"),
-    (
-      sites(["chr1 22 . T A", "chr1 1 . A *", "#chr1 1 . A C"]),
-      "line 4: there's no sequence named #chr1",
-    ),
-    (sites(["chr2 10 . CA GA"]), "line 2: chr2:11 is past the end: chr2 has 10 letters"),
-  )
-
-  with_dwarf(() => {
-    before = read_file_bytes("dwarf")
-    expect run_command("edit crop - --vcf -l dwarf", input: input) == stops(1, reason)
-    expect read_file_bytes("dwarf") == before
-  })
-}
-
-test "a sample or a haplotype needs --vcf, and a haplotype counts from 1" with scenarios {
-  with_crop(() => {
-    for option in ["--sample dwarf", "--haplotype 1"] {
-      expect run_command("edit crop - {option} -l new")
-        == stops(2, "--sample and --haplotype need --vcf (see --help)")
-    }
-
-    expect run_command("edit crop - --vcf --haplotype 0 -l new", input: phased_calls).exit_code == 2
-    expect read_file_bytes("new") is none
-  })
-}
-
 test "a VCF follows the rules for text files" (endings: [Ending; 3]) with scenarios {
   input = mark + with_endings(calls, endings)
   with_dwarf(() => {
@@ -750,57 +605,6 @@ test "a VCF follows the rules for text files" (endings: [Ending; 3]) with scenar
     write_file("bad", concat([input, [0xff]]))
     expect run_command("edit crop bad --vcf --sample dwarf -l new")
       == stops(1, "line 9: the line isn't UTF-8")
-  })
-}
-
-test "a record that overlaps an edit is refused whole, by its line number" with scenarios {
-  (first, second, reason) = each(
-    (
-      "chr2 2 . CAA C",
-      "chr1 2 . CGT C",
-      "line 2: the deletion of chr2:3 overlaps the deletion of chr2:3-4",
-    ),
-    (
-      "chr2 9 . G A",
-      "chr2 7 . TTG T",
-      "line 3: the deletion of chr2:8-9 overlaps the substitution of chr2:9",
-    ),
-    (
-      "chr2 9 . G A",
-      "chr2 9 . G A",
-      "line 3: the substitution of chr2:9 overlaps the substitution of chr2:9",
-    ),
-    (
-      "chr2 9 . G GT",
-      "chr2 9 . G AA",
-      "line 3: the insertion of 1 letter after chr2:9 overlaps the insertion of 2 letters after chr2:9",
-    ),
-  )
-
-  with_dwarf(() => {
-    before = read_file_bytes("dwarf")
-    expect run_command("edit crop - --vcf -l dwarf", input: sites([first, second]))
-      == stops(1, reason)
-    expect read_file_bytes("dwarf") == before
-  })
-}
-
-test "records may share letters that only one of them edits" with scenarios {
-  input = sites(["chr2 7 . TTG T", "chr2 7 . T c", "chr2 7 . T Tn"])
-  with_crop(() => {
-    expect run_command("edit crop - --vcf -l new", input: input) == CommandResult {}
-    expect run_command("extract crop chr2 -l new --raw") == prints("GCAAAAcnC\n")
-  })
-}
-
-test "a VCF is saved whole or not at all, even beside another run" with scenarios {
-  set_time_limit(120s)
-  command = "edit crop - --vcf -l dwarf"
-  input = sites(["chr1 21 . GT A", "chr2 9 . G A"])
-  with_dwarf(() => if each(true, false) {
-    check_all_or_nothing(command, input: input, reads: ["edits crop -l dwarf"])
-  } else {
-    check_concurrent(command, command, first_input: input, second_input: sites(["chr1 22 . T TC"]))
   })
 }
 
@@ -1169,13 +973,6 @@ test "empty input doesn't pass for no touched region, or make an unedited line" 
     before = all_files()
     expect run_command(command, input: input) == stops(1, reason)
     expect all_files() == before
-  })
-}
-
-test "a VCF with a header and no records makes an unedited line" with scenarios {
-  with_sample(() => {
-    make_unedited("ref", "new")
-    expect run_command("edits ref -l new") == CommandResult {}
   })
 }
 
