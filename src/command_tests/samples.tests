@@ -1,4 +1,4 @@
-// The references and lines that several files of tests start from.
+// The references, lines and edits that several files of tests start from.
 import server/scenarios { CommandResult, run_command, write_file }
 import /src/main { with_files }
 import ./helpers { skips }
@@ -94,4 +94,24 @@ pub fn with_indels(scene: fn()) {
     expect run_command("edit tandem - -l indels", input: edits) == CommandResult {}
     scene()
   })
+}
+
+// Every way to make one deletion or one of these insertions, with the letters that it leaves.
+pub fn single_edits(letters: Str, insertions: [Text]) -> List<(Text, Text)> {
+  var found = List<(Text, Text)>()
+  for at in 0..letters.size {
+    (before, rest) = (letters[..at], letters[at..])
+    for size in 1..=min(rest.size, letters.size - 1) {
+      found.push(("delete s:{at + 1} {rest[..size]}", before + rest[size..]))
+    }
+
+    for new in insertions {
+      found.push(("insert-before s:{at + 1} {rest} {new}", before + new + rest))
+      if at == 0 {
+        found.push(("insert-after s:1 {letters} {new}", letters + new))
+      }
+    }
+  }
+
+  found
 }
