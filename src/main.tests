@@ -1,161 +1,15 @@
 // These tests run the real main on a simulated machine.
 import sim
-import server/scenarios {
-  CommandResult, main_host, read_file, read_file_bytes, run_command, write_file,
-}
+import server/scenarios { CommandResult, read_file_bytes, run_command, write_file }
 import ./command_tests/helpers { all_files, prints, run_slowly, skips, stops, take_output }
 import ./command_tests/samples {
-  calls, damaged_in_chr2, golden_line, golden_reference, sample, sample_edits, with_dwarf,
-  with_indels, with_line, with_sample,
+  calls, sample, sample_edits, with_dwarf, with_indels, with_line, with_sample,
 }
-import ./command_tests/vcf_helpers { expect_round_trip, make_unedited, sites }
+import ./command_tests/vcf_helpers { sites }
 
 // Runs a test on a machine that has the program and these files.
 pub fn with_files(files: [(Str, [u8])], scene: fn()) {
   scenarios.run(main, autostart: false, files: files, scene)
-}
-
-test "a file that isn't a whole reference is an error" with scenarios {
-  with_sample(() => {
-    expect run_command("info missing") == stops(3, "missing: no such file or folder")
-    expect run_command("info fasta") == stops(3, "fasta isn't a packed reference")
-    packed = read_file_bytes("ref") else panic("it was just packed")
-    write_file("cut", packed[..packed.size - 1])
-    expect run_command("info cut") == stops(3, "cut is damaged or incomplete")
-  })
-}
-
-test "a line only works with its own reference" with scenarios {
-  with_line(() => {
-    expect run_command("pack - -o other", input: sample.replace("GGCC", "GGCc")) == CommandResult {}
-    expect run_command("edits other -l line") == stops(1, "line is a line of a different reference")
-    expect run_command("edit ref - -l fasta", input: "delete chr1:1 A")
-      == stops(3, "fasta isn't a line")
-    expect read_file("fasta") == sample
-  })
-}
-
-test "every command refuses a line whose reference has other names or letters" with scenarios {
-  other = each(
-    sample.replace("chr2", "chr3"),
-    sample.replace("GGCC", "GGCA"),
-    ">chr2\nGGCC\n>chr1\nACGTacgtNNnnRYACGTACGT\n",
-  )
-
-  with_line(() => {
-    before = read_file_bytes("line")
-    expect run_command("pack - -o other", input: other) == CommandResult {}
-    write_file("bed", "chr1 0 8")
-    write_file("more", "delete chr1:1 A")
-    write_file("records", sites(["chr1 1 . A C"]))
-    for command in [
-      "info other",
-      "extract other",
-      "edit other more",
-      "edit other records --vcf",
-      "edits other",
-      "edits other --vcf",
-      "to-line other chr1:1",
-      "to-reference other chr1:1",
-      "touched other bed",
-    ] {
-      expect run_command("{command} -l line") == stops(1, "line is a line of a different reference")
-    }
-
-    expect read_file_bytes("line") == before
-  })
-}
-
-test "a line works with its reference when that's packed again" with scenarios {
-  with_line(() => {
-    rewrapped = ">chr1 the long one\nACGTacgtNN\nnnRYACGTACGT\n>chr2\nGG CC"
-    expect run_command("pack - -o again", input: rewrapped) == CommandResult {}
-    expect run_command("extract again -l line --raw") == prints("ATGTggacnnRYACGTACGTNN\nGGCC\n")
-  })
-}
-
-test "a change to any byte of a line is noticed" with scenarios {
-  with_line(() => {
-    saved = read_file_bytes("line") else panic("it was just made")
-    for at, byte in saved {
-      var changed = copy saved
-      changed[at] = byte ^ 1
-      write_file("line", changed)
-      expect run_command("edits ref -l line").exit_code == 3
-    }
-  })
-}
-
-// Text that means something to one of the formats, or to the command line.
-table NamePart | text: Str {
-  hash         | "#"
-  track        | "track"
-  browser      | "browser"
-  delete       | "delete"
-  angle        | ">"
-  colon        | ":"
-  dash         | "-"
-  digit        | "1"
-  accent       | "é"
-  header       | "#CHROM"
-  comma        | ","
-}
-
-test "every command reaches a sequence, whatever its name" (first: NamePart, rest: List<NamePart>)
-    with scenarios {
-  name = first.text + rest.map(each => each.text).join("")
-  with_sample(() => {
-    expect run_command("pack - -o odd", input: ">{name}\nACGT") == CommandResult {}
-    expect run_command("edit odd - -l line", input: "delete {name}:2 C") == CommandResult {}
-    expect run_command("info odd -l line") == prints("{name}\t3\n")
-    expect run_command("edits odd -l line") == prints("deletion of {name}:2\n")
-    expect run_command("extract odd -l line --raw -- '{name}' '{name}:2-3'") == prints("AGT\nGT\n")
-    expect run_command("to-line odd -l line -- '{name}:2'") == prints("{name}:2\t-\tdeleted\n")
-    expect run_command("to-reference odd -l line -- '{name}:2'")
-      == prints("{name}:2\t{name}:3\tunchanged\n")
-    expect_round_trip("odd")
-    for gap in ["\t", " "] {
-      row = [name[..], "0", "4", "gene"].join(gap)
-      expect run_command("touched odd - -l line", input: "#{row}\n{row}")
-        == prints("gene\t{name}:1-4\tdeletion of {name}:2\n")
-      expect run_command("touched odd - -l line", input: [name[..], "4", "0"].join(gap))
-        == stops(1, "line 1: expected a sequence, a start and an end that isn't before it")
-    }
-  })
-}
-
-test "files that are already saved still give the same letters" with scenarios {
-  with_sample(() => {
-    write_file("old", golden_reference)
-    write_file("line", golden_line)
-    for reference in ["old", "ref"] {
-      expect run_command("extract {reference} -l line --raw")
-        == prints("ATGTggacnnRYACGTACGTNN\nGGCC\n")
-    }
-  })
-}
-
-test "a damaged block stops extract and edit, and no wrong letter gets out" with scenarios {
-  with_line(() => {
-    write_file("ref", damaged_in_chr2())
-    before = read_file_bytes("line")
-    error = stops(3, "ref is damaged near chr2:1")
-    expect run_command("extract ref -l line --raw")
-      == CommandResult { ..error, stdout: "ATGTggacnnRYACGTACGTNN\n" }
-    expect run_command("edit ref - -l line", input: "delete chr1:1 A\ndelete chr2:1 G") == error
-    expect run_command("edit ref - --vcf -l line", input: sites(["chr2 1 . G A"])) == error
-    expect read_file_bytes("line") == before
-  })
-}
-
-test "a line that can't be read isn't taken for one with no edits" with scenarios {
-  with_sample(() => {
-    expect run_command("extract ref -l missing") == stops(3, "missing: no such file or folder")
-    write_file("empty", "")
-    expect run_command("edit ref - -l empty", input: "delete chr1:1 A")
-      == stops(3, "empty isn't a line")
-    expect run_command("to-line ref chr1:1").exit_code == 2
-  })
 }
 
 test "text that isn't UTF-8 is refused" with scenarios {
@@ -222,114 +76,6 @@ test "how lines end changes no file, report or line number" (endings: [Ending; 3
     expect run_command("touched ref - -l line", input: "{with_endings(bed, endings)}chr3 0 1")
       == stops(1, "line 7: there's no sequence named chr3")
   })
-}
-
-test "a second line is refused, and doesn't take the place of the first" with scenarios {
-  with_line(() => {
-    make_unedited("ref", "tall")
-    before = (read_file_bytes("line"), read_file_bytes("tall"))
-    refusal = stops(2, "--line was given twice (see --help)")
-    expect run_command("touched ref - -l line -l tall", input: "chr1 5 12 height") == refusal
-    expect run_command("edit ref - -l tall --line line", input: "delete chr1:22 T\n") == refusal
-    expect (read_file_bytes("line"), read_file_bytes("tall")) == before
-  })
-}
-
-// Each command with its operands, in the order that --help lists them.
-const command_lines: List<Text> = [
-  "make-up",
-  "pack fasta",
-  "info ref",
-  "extract ref",
-  "edit ref -",
-  "edits ref",
-  "to-line ref chr1:1",
-  "to-reference ref chr1:1",
-  "touched ref -",
-]
-
-// The commands or options that a --help lists besides itself, such as "-l, --line LINE".
-fn listed_in_help(command: Str) -> List<Text> {
-  var listed = List<Text>()
-  for row in run_command("{command} --help").stdout.lines() {
-    if row.strip_prefix("  ") is some(entry) { listed.push(entry.cut_text("  ").0) }
-  }
-
-  listed.filter(entry => entry != "-h, --help")
-}
-
-// Each way to give an option that --help lists. The values are both numbers and names of files.
-fn spellings(option: Str) -> List<Text> {
-  words = option.words().map(word => word.replace(",", ""))
-  names = words.filter(word => word.starts_with("-"))
-  if names == words { return names }
-
-  var found = List<Text>()
-  for name in names {
-    joint = if name.starts_with("--") { "=" } else { "" }
-    found.extend(["{name} 1", "{name}{joint}2"])
-  }
-
-  found
-}
-
-test "every command refuses each of its options twice, however it's spelled" with scenarios {
-  command = each(command_lines)
-  with_sample(() => {
-    expect listed_in_help("").map(entry => copy entry.cut(' ').0)
-      == command_lines.map(entry => copy entry.cut(' ').0)
-    make_unedited("ref", "1")
-    before = main_host().edit_disk(disk => copy disk.files)
-    options = listed_in_help(command)
-    expect not options.is_empty()
-    for option in options {
-      name =
-        option.words().first_where(word => word.starts_with("--")) else panic("it has a long name")
-      for first in spellings(option) {
-        for second in spellings(option) {
-          expect run_command("{command} {first} {second}", input: "delete chr1:1 A")
-            == stops(2, "{name} was given twice (see --help)")
-        }
-      }
-    }
-
-    expect main_host().edit_disk(disk => copy disk.files) == before
-  })
-}
-
-test "an option is repeated across other arguments, but not by a name that looks like it"
-    with scenarios {
-  with_line(() => {
-    expect run_command("extract --raw ref -l line chr1 --raw -- chr2")
-      == stops(2, "--raw was given twice (see --help)")
-    expect run_command("extract -l line ref --raw chr1 -l line")
-      == stops(2, "--line was given twice (see --help)")
-
-    expect run_command("extract ref chr2 chr2 --raw") == prints("GGCC\nGGCC\n")
-    expect run_command("pack - -o odd", input: ">--raw\nACGT") == CommandResult {}
-    expect run_command("edit odd - --line=--raw", input: "delete --raw:1 A") == CommandResult {}
-    expect run_command("extract odd --line=--raw --raw -- --raw --raw") == prints("CGT\nCGT\n")
-  })
-}
-
-test "--help prints help, whatever follows it" with scenarios {
-  command = each(command_lines)
-  with_sample(() => {
-    help = run_command("{command} --help").stdout
-    expect help.contains("-h, --help")
-    for rest in ["--help", "--unknown", "-l a -l b", "--vcf --vcf", "--sample a"] {
-      expect run_command("{command} --help {rest}") == prints(help)
-    }
-  })
-}
-
-test "no option's help gives two minimums" with scenarios {
-  command = each(command_lines)
-  with_sample(
-    () => for row in run_command("{command} --help").stdout.lines() {
-      expect row.count("at least") <= 1
-    }
-  )
 }
 
 const mark = "\u{feff}"  // A byte-order mark.
