@@ -1,4 +1,4 @@
-// The references, lines and edits that several files of tests start from.
+// The references, lines, edits and text that several files of tests start from.
 import server/scenarios { CommandResult, run_command, write_file }
 import /src/main { with_files }
 import ./helpers { skips }
@@ -115,3 +115,11 @@ pub fn single_edits(letters: Str, insertions: [Text]) -> List<(Text, Text)> {
 
   found
 }
+
+pub table Ending | text: Str {
+  lf             | "\n"
+  cr_lf          | "\r\n"
+  cr             | "\r"
+}
+
+pub const mark = "\u{feff}"  // A byte-order mark.
