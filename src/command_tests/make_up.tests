@@ -15,6 +15,20 @@ test "a made-up genome depends on its seed, and comes back from packing" with sc
   })
 }
 
+test "a seed always gives the same letters" with scenarios {
+  with_sample(() => {
+    expect run_command("make-up --seed 7 --sequences 2 --size 70") == prints("""
+      >chr1
+      ACAACCTGGGAGTTCcgggaacaAGTGctcattcattaactatgGATCCTGtccgCGCGC
+      CCTGAATGTG
+      >chr2
+      taacctattctacATCCATCGaaCGTCAtgtaAGCGAGCAAggatgaaNNNNGACTGCGC
+      TCAtcttcgg
+
+      """)
+  })
+}
+
 test "make-up gives 1 as the least number of sequences and letters" with scenarios {
   option = each("--sequences", "--size")
   with_sample(() => {
