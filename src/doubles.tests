@@ -1,4 +1,3 @@
-import io
 import system { FakeDisk, FakeStdin }
 
 with Fs, Disk, FileInfo, FileControl = FakeDisk.new(), Stdin = FakeStdin.new([])
@@ -23,9 +22,7 @@ fn outcome(letters: [u8], change: Edit) -> List<u8> {
 test "among many different edits, just the one that gives a saved one's letters is found" {
   set_time_limit(120s)
   letters = each("AAaaAA", "AAaCAAa", "ACacAcA", "ACAcaaCAC", "aacAACaaCA", "A")
-  io.save("fasta", ">s\n{letters}\n")
-  io.save_with("ref", write => genome.pack(io.reader("fasta"), write, 7))
-  var reference = genome.open("ref")
+  var reference = genome.packed(">s\n{letters}\n", block_size: 7)
 
   changes = all_indels(letters.size)
   spacing = 7

@@ -2,12 +2,18 @@ import system { FakeDisk, FakeStdin }
 
 with Fs, Disk, FileInfo, FileControl = FakeDisk.new(), Stdin = FakeStdin.new([])
 
+// Packs FASTA into the file "ref", and opens that. Other modules' tests use this too.
+pub fn packed(text: Str, block_size: Size = usual_block_size) -> Genome {
+  io.save("fasta", text)
+  io.save_with("ref", write => pack(io.reader("fasta"), write, block_size))
+  open("ref")
+}
+
 const letters = "ACGTNNNNNnnacgtRRYaC"
 
 // Packs the letters as the second of two sequences, "b", in the file "ref".
 fn pack_sample(block_size: BlockSize) -> List<u8> {
-  io.save("fasta", ">a\nGGG\n>b\n{letters}\n")
-  io.save_with("ref", write => pack(io.reader("fasta"), write, block_size))
+  _ = packed(">a\nGGG\n>b\n{letters}\n", block_size)
   io.read("ref")
 }
 
@@ -66,17 +72,11 @@ test "a directory that gives one block two sizes is damage, even with a right ch
   expect reference.stretch("b", 0, 20) fails Damaged { .. }
 }
 
-fn fingerprint_of(text: Str, block_size: BlockSize) -> List<u8> {
-  io.save("fasta", text)
-  io.save_with("ref", write => pack(io.reader("fasta"), write, block_size))
-  open("ref").fingerprint
-}
-
 // Saved lines hold this hash, so a change to it would cut them off from a reference that's packed
 // again.
 test "the fingerprint is a hash of every name and letter, however they're laid out" {
   text = each(">a\nGGG\n>b\n{letters}\n", ">a first\r\nG G\r\n\r\nG\r\n>b\r\n{letters}")
-  expect fingerprint_of(text, each(1, 3, 8, 100)) == sha256.sha256(">a\nGGG>b\n{letters}")
+  expect packed(text, each(1, 3, 8, 100)).fingerprint == sha256.sha256(">a\nGGG>b\n{letters}")
 }
 
 test "no two genomes share a fingerprint" {
@@ -98,7 +98,7 @@ test "no two genomes share a fingerprint" {
     }
   }
 
-  expect Set.of(genomes.map(text => fingerprint_of(text, 8))).size == genomes.size
+  expect Set.of(genomes.map(text => packed(text, 8).fingerprint)).size == genomes.size
 }
 
 // Saves the sample with a changed directory, and with a checksum that's right for it.
@@ -137,7 +137,5 @@ test "a directory that can't be its file's is damage, even with a right checksum
 }
 
 test "a sequence of nothing but bases isn't too long for its file" {
-  io.save("fasta", "ACGT".repeat(5000))
-  io.save_with("ref", write => pack(io.reader("fasta"), write))
-  expect open("ref").size_of("sequence") == 20_000
+  expect packed("ACGT".repeat(5000)).size_of("sequence") == 20_000
 }

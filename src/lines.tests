@@ -1,13 +1,8 @@
-import io
 import system { FakeDisk, FakeStdin }
 
 with Fs, Disk, FileInfo, FileControl = FakeDisk.new(), Stdin = FakeStdin.new([])
 
-fn sample_reference() -> Genome {
-  io.save("fasta", ">a\nACGT\n")
-  io.save_with("ref", write => genome.pack(io.reader("fasta"), write))
-  genome.open("ref")
-}
+fn sample_reference() -> Genome { genome.packed(">a\nACGT\n") }
 
 fn deleting(start: Size, end: Size) -> Edit { Edit { span: Span { start, end }, letters: [] } }
 

@@ -6,9 +6,7 @@ with Fs, Disk, FileInfo, FileControl = FakeDisk.new(), Stdin = FakeStdin.new([])
 // Makes the edit that each run describes, and compares what's printed with the model. The runs
 // don't meet, and blocks are short, so that a record crosses several.
 fn expect_as_modeled(letters: Str, runs: [Run]) {
-  io.save("fasta", ">s\n{letters}\n")
-  io.save_with("ref", write => genome.pack(io.reader("fasta"), write, 7))
-  var reference = genome.open("ref"), added = Map<Text, List<Edit>>()
+  var reference = genome.packed(">s\n{letters}\n", block_size: 7), added = Map<Text, List<Edit>>()
   for run in runs {
     request = requests.replacement("s", run.first - 1, run.before, run.after)
     added.get_or_insert("s", []).append(request.confirm(edit reference))
