@@ -2,14 +2,12 @@
 """Compares the built program with plain Python, on 30 million letters and about 200,000 edits."""
 import os
 import random
-import subprocess
+from functools import partial
 
+import program
+
+run = partial(program.run, seconds=None)  # This one checks answers, and not speed.
 rng = random.Random(1)
-
-
-def run(*arguments, text=None):
-    command = [os.environ["PROGRAM"], *arguments]
-    return subprocess.run(command, input=text, stdout=subprocess.PIPE, text=True, check=True).stdout
 
 
 def new_letters(size):
@@ -95,7 +93,5 @@ assert [row.split("\t")[0] for row in report.splitlines()] == touched
 
 # A reference that differs in one letter, hundreds of blocks in, isn't the line's.
 run("pack", "-", "-o", "other", text=f">chr1\n{reference[:-1]}K")
-command = [os.environ["PROGRAM"], "extract", "other", "chr1:1-9", "-l", "line"]
-refused = subprocess.run(command, capture_output=True, text=True)
-assert (refused.returncode, refused.stdout) == (1, "")
-assert refused.stderr == "cropgen: line is a line of a different reference\n"
+assert run("extract", "other", "chr1:1-9", "-l", "line",
+           exit_code=1, message="line is a line of a different reference") == ""

@@ -1,19 +1,12 @@
 #!/usr/bin/env python3
 """Adds a million edits to a line with a million, in long repeats, in time that a user would wait."""
-import os
 import random
-import subprocess
+from functools import partial
 
+import program
+
+run = partial(program.run, seconds=60)
 rng = random.Random(1)
-
-
-def run(*arguments, text=None, refusal=None):
-    command = [os.environ["PROGRAM"], *arguments]
-    done = subprocess.run(command, input=text, capture_output=True, text=True, timeout=60)
-    expected = (1, f"cropgen: {refusal}\n") if refusal else (0, "")
-    assert (done.returncode, done.stderr) == expected, done.stderr
-    return done.stdout
-
 
 # Each sequence is one repeat, which a G breaks in two. Both halves get the same edits, so only the
 # G tells a new edit from a saved one. They have up to 2,000 sizes, and some follow a shorter repeat
@@ -39,7 +32,8 @@ run("edit", "ref", "-", "-l", "line", text="".join(saved))
 
 # This one is in the first half, 25 million letters from the saved edit that it repeats.
 run("edit", "ref", "-", "-l", "line", text="".join(added) + "delete unknown:25000000 n\n",
-    refusal="line 1000001: the deletion of unknown:25000000 is the same as "
+    exit_code=1,
+    message="line 1000001: the deletion of unknown:25000000 is the same as "
             "the saved deletion of unknown:1")
 
 run("edit", "ref", "-", "-l", "line", text="".join(added))

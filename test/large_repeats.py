@@ -1,18 +1,11 @@
 #!/usr/bin/env python3
 """Prints a million records that each move millions of letters, in time that a user would wait."""
-import os
 import random
-import subprocess
+
+from program import run
 
 rng = random.Random(1)
 HEADER = "#CHROM\tPOS\tID\tREF\tALT\tQUAL\tFILTER\tINFO\n"
-
-
-def run(*arguments, text=None):
-    command = [os.environ["PROGRAM"], *arguments]
-    done = subprocess.run(command, input=text, capture_output=True, text=True, timeout=30)
-    assert (done.returncode, done.stderr) == (0, ""), done.stderr
-    return done.stdout
 
 
 def row(name, letters, start, size, is_deletion):

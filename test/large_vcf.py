@@ -1,18 +1,10 @@
 #!/usr/bin/env python3
 """Reads over a million VCF records in no order, prints the line's VCF, and reads that back."""
-import os
 import random
-import subprocess
+
+from program import run
 
 rng = random.Random(1)
-
-
-def run(*arguments, text=None, message=""):
-    command = [os.environ["PROGRAM"], *arguments]
-    done = subprocess.run(command, input=text, capture_output=True, text=True, timeout=30)
-    assert (done.returncode, done.stderr) == (0, message), done.stderr
-    return done.stdout
-
 
 run("pack", "-", "-o", "ref", text=run("make-up", "--sequences", "12", "--size", "1000000"))
 
@@ -36,7 +28,7 @@ assert len(rows) - skipped > 1_000_000
 rng.shuffle(rows)
 header = "#CHROM\tPOS\tID\tREF\tALT\tQUAL\tFILTER\tINFO\tFORMAT\ttall\tdwarf\n"
 run("edit", "ref", "-", "--vcf", "--sample", "dwarf", "--haplotype", "2", "-l", "line",
-    text=header + "".join(rows), message=f"cropgen: skipped {skipped} records\n")
+    text=header + "".join(rows), message=f"skipped {skipped} records")
 assert run("extract", "ref", "-l", "line", "--raw") == "".join(letters)
 
 vcf = run("edits", "ref", "--vcf", "-l", "line")
