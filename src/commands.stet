@@ -26,7 +26,7 @@ pub fn pack(fasta_path: Path?, out: Path) {
   if io.exists(out) { fail io.error(out, :exists) }  // Say so now, since packing can take minutes.
   new_file.save_with(
     out,
-    write => inputs.read_with(fasta_path, (take input) => genome.pack(input, write)),
+    write => inputs.read_stream(fasta_path, (take input) => genome.pack(input, write)),
   )
 }
 
@@ -130,7 +130,7 @@ fn read_requests(path: Path?, format: Format) -> (List<Numbered>, Size) {
 
   var asked = List<Numbered>()
   var vcf = if format is :vcf(choice) { some(vcf_input.Parser.new(choice)) } else { none }
-  each_text_line(path, (line_number, text) => {
+  inputs.each_line(path, (line_number, text) => {
     parsed = if edit vcf is some(parser) { parser.read(text) } else { requests.parse(text) }
     if parsed is some(request) { asked.push(Numbered { line_number, request }) }
   })
@@ -336,7 +336,7 @@ pub fn touched(reference_path: Path, line_path: Path, bed_path: Path?) {
   line = load_line(line_path, genome.open(reference_path))
   names = Set.of(line.overlays.keys())
   var report = "", has_region = false
-  each_text_line(bed_path, (_, text) => {
+  inputs.each_line(bed_path, (_, text) => {
     if annotations.parse(text, names) is some(annotation) {
       add_if_touched(edit report, line, annotation)
       has_region = true
@@ -367,18 +367,6 @@ fn add_if_touched(edit report: Text, line: Line, annotation: Annotation) {
   changes = overlay.touching(region.span).map(change => change.describe(region.sequence))
   if changes.is_empty() { return }
   report.add("{annotation.name}\t{region.sequence}:{region.span.text()}\t{changes.join(", ")}\n")
-}
-
-// Passes each line to `handle` with its number, and adds that number to a refusal. A line ends at
-// LF, CR LF or a lone CR, which some spreadsheets write.
-fn each_text_line(path: Path?, handle: fn(Int, [u8]) fails Refused) {
-  var line_number = 0
-  inputs.read_with(path, (take input) => input.each_line(up_to_lf => {
-    for text in up_to_lf.split('\r') {
-      line_number += 1
-      handle(line_number, text) catch e { fail e.on_line(line_number) }
-    }
-  }))
 }
 
 // With no path, this is the reference itself.

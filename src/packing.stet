@@ -1,18 +1,12 @@
 // Writes a reference's file, whose layout is at the top of genome.stet.
 part of genome
 
-// Some editors put this at the start of a text file, unseen.
-const byte_order_mark = "\u{feff}"
-
 // Packs FASTA, and passes the file to `write` in pieces.
 pub fn pack<E>(
   take input: io.Reader,
   write: fn([u8]) fails E,
   block_size: BlockSize = usual_block_size,
 ) {
-  _ = input.fill(byte_order_mark.size)  // A pipe may hand over the mark in pieces.
-  if input.buffered().starts_with(byte_order_mark) { input.skip(byte_order_mark.size) }
-
   var parser = fasta.Parser.new(), packer = Packer.new(block_size, write)
   for chunk in take input {
     invariant packer.is_ready()
