@@ -1,6 +1,7 @@
 // What each command reads, writes and prints. An input's path is none for standard input.
 import io
 import ./annotations { Annotation }
+import ./batches { Batch, Format, Numbered }
 import ./doubles { Double }
 import ./edits { Edit }
 import ./failures { Refused }
@@ -11,8 +12,6 @@ import ./lines { Line }
 import ./made_up
 import ./new_file
 import ./places { Region, Span }
-import ./requests { Request }
-import ./vcf_input
 import ./vcf_output
 
 pub fn make_up(seed: Int, count: Size, size: Size) {
@@ -71,75 +70,47 @@ fn print_regions(
   }
 }
 
-pub type Format = plain | vcf(vcf_input.Choice)
-
 // Adds edits to a line, which is made if it doesn't exist. It saves all of them or none. Returns
 // how many of a VCF's records were skipped.
 pub fn add_edits(reference_path: Path, edits_path: Path?, format: Format, line_path: Path) -> Size {
   // The line is only changed once all the edits are confirmed, and it gets just those.
   claim never uses files except [files.read, io.update]
   claim before io.update(path, _, _, _) { path == line_path and confirm_all returned _ }
-  claim before confirm_all(asked, _) { last read_requests returned found and found.0 == asked }
+  claim before confirm_all(asked, _) { last batches.read returned batch and batch.asked == asked }
   claim before updated_line(_, _, _, added) {
     last confirm_all returned confirmed and identical(confirmed, added)
   }
 
   var reference = genome.open(reference_path)
-  (asked, skipped_count) = read_requests(edits_path, format)
-  added = confirm_all(asked, edit reference)
+  batch = batches.read(edits_path, format)
+  added = confirm_all(batch.asked, edit reference)
   io.update(
     line_path,
     contents => updated_line(contents, "{line_path}", edit reference, added),
   ) catch e {
     match e {
-      lines.Clash(clash) => fail clash_refusal(clash, asked, format)
-      Double(double) => fail double_refusal(double, asked)
+      lines.Clash(clash) => fail clash_refusal(clash, batch, format)
+      Double(double) => fail double_refusal(double, batch)
       else => fail e
     }
   }
 
-  skipped_count
+  batch.skipped_count
 }
 
 // Only a VCF's overlap gives its line, since a record's edits needn't be at its POS.
-fn clash_refusal(clash: lines.Clash, asked: [Numbered], format: Format) -> Refused {
+fn clash_refusal(clash: lines.Clash, batch: Batch, format: Format) -> Refused {
   refusal = Refused { reason: clash.reason() }
   if format is :vcf(_) and clash.conflict is :overlap(a, b) {
-    refusal.on_line(last_line_asking(asked, clash.sequence, [a, b]))
+    refusal.on_line(batch.last_line_asking(clash.sequence, [a, b]))
   } else {
     refusal
   }
 }
 
-fn double_refusal(double: Double, asked: [Numbered]) -> Refused {
-  line_number = last_line_asking(asked, double.sequence, [double.new])
+fn double_refusal(double: Double, batch: Batch) -> Refused {
+  line_number = batch.last_line_asking(double.sequence, [double.new])
   Refused { reason: double.reason() }.on_line(line_number)
-}
-
-// Returns the last line that asks for any of these edits.
-fn last_line_asking(asked: [Numbered], sequence: Str, changes: [Edit]) -> Int {
-  asking = asked.filter(each => changes.any(change => each.request.asks_for(sequence, change)))
-  asking.map(each => each.line_number).max() else panic("a refusal names at least one new edit")
-}
-
-data Numbered { line_number: Int, request: Request }
-
-fn read_requests(path: Path?, format: Format) -> (List<Numbered>, Size) {
-  // Only a VCF may ask for nothing, since its header shows that it arrived.
-  claim if succeeds and format is :plain { result.0.size > 0 }
-
-  var asked = List<Numbered>()
-  var vcf = if format is :vcf(choice) { some(vcf_input.Parser.new(choice)) } else { none }
-  inputs.each_line(path, (line_number, text) => {
-    parsed = if edit vcf is some(parser) { parser.read(text) } else { requests.parse(text) }
-    if parsed is some(request) { asked.push(Numbered { line_number, request }) }
-  })
-
-  if format is :plain and asked.is_empty() { fail Refused { reason: "there are no edits to add" } }
-
-  // In this order, edits that are close together share the reading of a block.
-  asked.sort_by(each => (each.request.region.sequence[..], each.request.region.span.start))
-  (asked, if vcf is some(parser) { parser.finish() } else { 0 })
 }
 
 // Returns each sequence's edits, once their expected letters have been found in the reference.

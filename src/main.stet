@@ -2,6 +2,7 @@
 import cli
 import io
 import system
+import ./batches
 import ./commands
 import ./failures { Damaged, Refused }
 import ./vcf_input
@@ -74,7 +75,7 @@ fn EditLine.check(self) {
   }
 }
 
-fn EditLine.format(self) -> commands.Format {
+fn EditLine.format(self) -> batches.Format {
   if @vcf {
     :vcf(vcf_input.Choice { sample: @sample, haplotype: @haplotype })
   } else {
