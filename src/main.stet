@@ -1,9 +1,10 @@
-// The command line. The commands themselves are in commands.stet.
+// The command line. The commands themselves are in commands.stet and editing.stet.
 import cli
 import io
 import system
 import ./batches
 import ./commands
+import ./editing
 import ./failures { Damaged, Refused }
 import ./vcf_input
 
@@ -129,7 +130,7 @@ fn run(command: Command) {
     :pack(fasta, options) => commands.pack(fasta.path(), options.out.path())
     :edit_line(reference, edits, options) => {
       skipped_count =
-        commands.add_edits(reference.path(), edits.path(), options.format(), options.line.path())
+        editing.add_edits(reference.path(), edits.path(), options.format(), options.line.path())
       report_skipped(skipped_count)
     }
     :edits(reference, options) if options.vcf =>
