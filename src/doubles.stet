@@ -48,10 +48,7 @@ pub fn find(line: Line, added: Map<Text, List<Edit>>, edit reference: Genome) ->
   }
 
   for name, changes in added {
-    invariant every source: Source {
-      if (old reference).has(source) { reference.has(source) }
-    }
-
+    invariant reference.is_unchanged_from(old reference)
     invariant every source: Source {
       if (old reference).has(source) and not _rest.has(source.name) {
         are_all_new(source.letters, line.edits_of(source.name), added.get(source.name) else [])
@@ -70,11 +67,7 @@ fn find_in(name: Str, saved: [Edit], added: [Edit], edit reference: Genome) -> D
   proved require overlay.is_ordered(saved)
   proved require every change in saved { reference.has_span(name, change.span) }
   proved require every change in added { reference.has_span(name, change.span) }
-  claim identical(reference.sequences, old reference.sequences)
-  claim every source: Source {
-    if (old reference).has(source) { reference.has(source) }
-  }
-
+  claim reference.is_unchanged_from(old reference)
   claim if succeeds and result is some(double) { double.sequence == name }
   claim every source: Source {
     if succeeds and (old reference).has(source) and source.name == name {
@@ -95,11 +88,7 @@ fn find_in(name: Str, saved: [Edit], added: [Edit], edit reference: Genome) -> D
   // The latest repeat of each pattern. As the edits go by position, no repeat is followed twice.
   var followed = Map<Pattern, Span>()
   for i, new in indels {
-    invariant identical(reference.sequences, old reference.sequences)
-    invariant every source: Source {
-      if (old reference).has(source) { reference.has(source) }
-    }
-
+    invariant reference.is_unchanged_from(old reference)
     invariant every source: Source {
       if (old reference).has(source) and source.name == name {
         are_all_new(source.letters, saved, indels[..i])
@@ -200,11 +189,7 @@ fn group_by_shape(changes: [Edit], growths: Set<Int>) -> Map<Shape, List<Edit>> 
 // Returns the simplest pattern of the letters that an edit inserts or deletes, in lowercase.
 fn pattern_of(change: Edit, name: Str, edit reference: Genome) -> Pattern {
   proved require change.growth() != 0, reference.has_span(name, change.span)
-  claim identical(reference.sequences, old reference.sequences)
-  claim every source: Source {
-    if (old reference).has(source) { reference.has(source) }
-  }
-
+  claim reference.is_unchanged_from(old reference)
   claim every source: Source {
     if succeeds and (old reference).has(source) and source.name == name {
       is_period_of(source.letters, change, result)
@@ -224,11 +209,7 @@ fn pattern_of(change: Edit, name: Str, edit reference: Genome) -> Pattern {
 // Widens a span in both directions, for as long as the reference has the pattern in either case.
 fn follow(pattern: Pattern, span: Span, name: Str, edit reference: Genome) -> Span {
   proved require reference.has_span(name, span)
-  claim identical(reference.sequences, old reference.sequences)
-  claim every source: Source {
-    if (old reference).has(source) { reference.has(source) }
-  }
-
+  claim reference.is_unchanged_from(old reference)
   claim if succeeds { result.contains(span) }
   claim every source: Source {
     if succeeds
@@ -242,11 +223,7 @@ fn follow(pattern: Pattern, span: Span, name: Str, edit reference: Genome) -> Sp
   size = reference.sequences[name].size
   var start = span.start, end = span.end
   while start > 0 and reference.letter(name, start - 1).lower_ascii() == pattern.letter(start - 1) {
-    invariant identical(reference.sequences, old reference.sequences)
-    invariant every source: Source {
-      if (old reference).has(source) { reference.has(source) }
-    }
-
+    invariant reference.is_unchanged_from(old reference)
     invariant every source: Source {
       if (old reference).has(source) and source.name == name {
         has_pattern(source.letters, start, span.start, pattern)
@@ -257,11 +234,7 @@ fn follow(pattern: Pattern, span: Span, name: Str, edit reference: Genome) -> Sp
   }
 
   while end < size and reference.letter(name, end).lower_ascii() == pattern.letter(end) {
-    invariant identical(reference.sequences, old reference.sequences)
-    invariant every source: Source {
-      if (old reference).has(source) { reference.has(source) }
-    }
-
+    invariant reference.is_unchanged_from(old reference)
     invariant every source: Source {
       if (old reference).has(source) and source.name == name {
         has_pattern(source.letters, span.end, end, pattern)

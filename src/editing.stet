@@ -68,10 +68,9 @@ fn confirm_all(asked: [Numbered], edit reference: Genome) -> Map<Text, List<Edit
       (confirmed.get(name) else []) == edits_asked(asked[..i], name)
     }
 
+    invariant reference.is_unchanged_from(old reference)
     invariant every source: Source {
-      if (old reference).has(source) {
-        reference.has(source) and are_all_expected(asked[..i], source)
-      }
+      if (old reference).has(source) { are_all_expected(asked[..i], source) }
     }
 
     changes = each.request.confirm(edit reference) catch Refused(e) {

@@ -153,6 +153,14 @@ pub spec fn Genome.has(self, source: Source) -> Bool {
       or kept.letters == block_from(source.letters, kept.start, @block_size))
 }
 
+// Reading needs `edit` only to keep the latest block. This says that it has left the reference as
+// it was, with the same sequences and the same letters in them.
+pub spec fn Genome.is_unchanged_from(self, before: Genome) -> Bool {
+  identical(@sequences, before.sequences) and every source: Source {
+    if before.has(source) { @has(source) }
+  }
+}
+
 // Whether a sequence's entries lead to blocks that hold exactly these letters.
 spec fn is_stored(letters: [u8], contents: [u8], sequence: Sequence, block_size: Size) -> Bool {
   sequence.size == letters.size and every i, entry in sequence.blocks {
@@ -207,11 +215,7 @@ pub fn Genome.read<E>(
   require @has_span(name, span)
   claim never panics
   claim never uses files except [files.read]
-  claim identical(@sequences, old @sequences)
-  claim every source: Source {
-    if (old self).has(source) { @has(source) }
-  }
-
+  claim @is_unchanged_from(old self)
   claim if succeeds { given.size == (old given).size + span.size() }
 
   // It gives exactly the span's letters. If it fails, what it gave is right but incomplete.
@@ -229,12 +233,8 @@ pub fn Genome.read<E>(
 
   var at = span.start
   while at < span.end {
-    invariant identical(@sequences, old @sequences)
+    invariant @is_unchanged_from(old self)
     invariant span.start <= at <= span.end and given.size == (old given).size + at - span.start
-    invariant every source: Source {
-      if (old self).has(source) { @has(source) }
-    }
-
     invariant every source: Source {
       if (old self).has(source) and source.name == name {
         given == old given + source.letters[span.start..at]
@@ -254,12 +254,8 @@ pub fn Genome.read<E>(
 pub fn Genome.letters(edit self, name: Str, span: Span) -> List<u8> {
   require @has_span(name, span)
   claim never panics
-  claim identical(@sequences, old @sequences)
+  claim @is_unchanged_from(old self)
   claim if succeeds { result.size == span.size() }
-  claim every source: Source {
-    if (old self).has(source) { @has(source) }
-  }
-
   claim every source: Source {
     if (old self).has(source) and source.name == name {
       fails io.Error or (succeeds and result == source.letters[span.start..span.end])
@@ -278,11 +274,7 @@ pub fn Genome.letters(edit self, name: Str, span: Span) -> List<u8> {
 
 pub fn Genome.letter(edit self, name: Str, at: Size) -> u8 {
   proved require @sequences.get(name) is some(sequence) and at < sequence.size
-  claim identical(@sequences, old @sequences)
-  claim every source: Source {
-    if (old self).has(source) { @has(source) }
-  }
-
+  claim @is_unchanged_from(old self)
   claim every source: Source {
     if (old self).has(source) and source.name == name {
       fails io.Error or (succeeds and result == source.letters[at])
@@ -298,13 +290,9 @@ pub fn Genome.letter(edit self, name: Str, at: Size) -> u8 {
 fn Genome.unpack_block(edit self, name: Str, at: Size) {
   proved require @sequences.get(name) is some(sequence) and at < sequence.size
   claim never panics
-  claim identical(@sequences, old @sequences)
+  claim @is_unchanged_from(old self)
   claim if succeeds {
     @unpacked is some(kept) and kept.sequence == name and 0 <= at - kept.start < kept.letters.size
-  }
-
-  claim every source: Source {
-    if (old self).has(source) { @has(source) }
   }
 
   claim every source: Source {

@@ -95,10 +95,7 @@ pub fn Line.read<E>(
   proved require @has_region(reference, region)
   claim never panics
   claim never uses files except [files.read]
-  claim identical(reference.sequences, old reference.sequences)
-  claim every source: Source {
-    if (old reference).has(source) { reference.has(source) }
-  }
+  claim reference.is_unchanged_from(old reference)
 
   // It gives exactly that stretch of the edited sequence. If it fails, what it gave is right but
   // incomplete.
@@ -129,12 +126,8 @@ pub fn Line.read<E>(
   }
 
   while at < region.span.end {
-    invariant identical(reference.sequences, old reference.sequences)
+    invariant reference.is_unchanged_from(old reference)
     invariant region.span.start <= at <= region.span.end
-    invariant every source: Source {
-      if (old reference).has(source) { reference.has(source) }
-    }
-
     invariant every source: Source {
       if (old reference).has(source) and source.name == region.sequence {
         given == old given + edited(source.letters, changes.edits)[region.span.start..at]
@@ -174,11 +167,7 @@ pub fn Line.read<E>(
 // Returns a region's letters all at once.
 pub fn Line.letters(self, edit reference: Genome, region: Region) -> List<u8> {
   proved require @has_region(reference, region)
-  claim identical(reference.sequences, old reference.sequences)
-  claim every source: Source {
-    if (old reference).has(source) { reference.has(source) }
-  }
-
+  claim reference.is_unchanged_from(old reference)
   claim every source: Source {
     if (old reference).has(source) and source.name == region.sequence {
       whole = edited(source.letters, @overlays[source.name].edits)
@@ -203,12 +192,8 @@ pub fn Line.letters(self, edit reference: Genome, region: Region) -> List<u8> {
   }
 
   while found.size < region.span.size() {
-    invariant identical(reference.sequences, old reference.sequences)
+    invariant reference.is_unchanged_from(old reference)
     invariant found.size <= region.span.size()
-    invariant every source: Source {
-      if (old reference).has(source) { reference.has(source) }
-    }
-
     invariant every source: Source {
       if (old reference).has(source) and source.name == region.sequence {
         found

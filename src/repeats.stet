@@ -134,12 +134,8 @@ pub spec fn Pattern.matches(self, letters: [u8], start: Int, end: Int) -> Bool {
 // far as the start of a repeat that's already known.
 pub fn Pattern.find_start(self, edit reference: Genome, name: Str, known: Repeat) -> Size {
   proved require known.span.end <= @start, reference.has_span(name, Span { start: 0, end: @start })
-  claim identical(reference.sequences, old reference.sequences)
+  claim reference.is_unchanged_from(old reference)
   claim if succeeds { known.span.start <= result <= @start }
-  claim every source: Source {
-    if (old reference).has(source) { reference.has(source) }
-  }
-
   claim every source: Source {
     if (old reference).has(source) and source.name == name { fails io.Error or succeeds }
   }
@@ -159,12 +155,8 @@ pub fn Pattern.find_start(self, edit reference: Genome, name: Str, known: Repeat
   enough = max(known.span.end - known.unit_size - @unit.size, known.span.start)
   var first = @start
   while first > enough {
-    invariant identical(reference.sequences, old reference.sequences)
+    invariant reference.is_unchanged_from(old reference)
     invariant enough <= first <= @start
-    invariant every source: Source {
-      if (old reference).has(source) { reference.has(source) }
-    }
-
     invariant every source: Source {
       if (old reference).has(source) and source.name == name {
         @matches(source.letters, first, @start)

@@ -184,9 +184,7 @@ fn shared_ends(a: [u8], b: [u8]) -> (Size, Size) {
 pub fn Request.confirm(self, edit reference: Genome) -> List<Edit> {
   claim never panics
   claim never uses files except [files.read]
-  claim every source: Source {
-    if (old reference).has(source) { reference.has(source) }
-  }
+  claim reference.is_unchanged_from(old reference)
 
   // Unless the disk fails, an edit is refused exactly when its expected letters aren't there, or it
   // changes nothing.

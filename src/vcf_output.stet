@@ -100,14 +100,10 @@ fn records(line: Line, edit reference: Genome, name: Str) -> List<Record> {
     span: Span { start: 0, end: 0 },
   })
 
-  claim identical(reference.sequences, old reference.sequences)
+  claim reference.is_unchanged_from(old reference)
   claim if succeeds { are_in_order(result) }
   claim every source: Source {
     if succeeds and (old reference).has(source) and source.name == name { are_leftmost(result) }
-  }
-
-  claim every source: Source {
-    if (old reference).has(source) { reference.has(source) }
   }
 
   // Unless the disk fails, it's refused exactly when the sequence has no letters.
@@ -148,15 +144,11 @@ fn records(line: Line, edit reference: Genome, name: Str) -> List<Record> {
   var found = List<Record>()
   stretches = changes.stretches()
   for i, stretch in stretches {
-    invariant identical(reference.sequences, old reference.sequences)
+    invariant reference.is_unchanged_from(old reference)
     invariant are_in_order(found) and found.size <= i
     invariant crossed.span.start == end_of(found)
     invariant crossed.span.end <= overlay.ends(stretches[..i].last()).0
     invariant every record in found { i > 0 and record.end() <= stretches[i - 1].in_reference.end }
-    invariant every source: Source {
-      if (old reference).has(source) { reference.has(source) }
-    }
-
     invariant every source: Source {
       if (old reference).has(source) and source.name == name {
         are_right_until(found, source.letters, changes, overlay.ends(stretches[..i].last()))
@@ -231,11 +223,7 @@ fn Record.moved_left(take self, edit reference: Genome, name: Str, crossed: Repe
   proved require @original.size > 0, @alternative.size > 0, @original != @alternative
   proved require crossed.span.end <= @start
   proved require reference.sequences.get(name) is some(sequence) and @end() <= sequence.size
-  claim identical(reference.sequences, old reference.sequences)
-  claim every source: Source {
-    if (old reference).has(source) { reference.has(source) }
-  }
-
+  claim reference.is_unchanged_from(old reference)
   claim every source: Source {
     if (old reference).has(source) and source.name == name { fails io.Error or succeeds }
   }
