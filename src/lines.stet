@@ -96,6 +96,7 @@ pub fn Line.read<E>(
   claim never panics
   claim never uses files except [files.read]
   claim reference.is_unchanged_from(old reference)
+  claim if succeeds { given.size == (old given).size + region.span.size() }
 
   // It gives exactly that stretch of the edited sequence. If it fails, what it gave is right but
   // incomplete.
@@ -128,6 +129,7 @@ pub fn Line.read<E>(
   while at < region.span.end {
     invariant reference.is_unchanged_from(old reference)
     invariant region.span.start <= at <= region.span.end
+    invariant given.size == (old given).size + at - region.span.start
     invariant every source: Source {
       if (old reference).has(source) and source.name == region.sequence {
         given == old given + edited(source.letters, changes.edits)[region.span.start..at]
@@ -135,21 +137,7 @@ pub fn Line.read<E>(
     }
 
     rest = Span { start: at, end: region.span.end }
-    piece = changes.first_piece(rest)
-    prove every source: Source {
-      if reference.has(source) and source.name == region.sequence {
-        match piece {
-          :reference(span) => edited(source.letters, changes.edits)[at..at + span.size()]
-            == source.letters[span.start..span.end]
-          :edited(letters) =>
-            edited(source.letters, changes.edits)[at..at + letters.size] == letters
-        }
-      }
-    } by {
-      overlay.pieces_are_exact(changes, source.letters, rest)
-    }
-
-    match piece {
+    match changes.first_piece(rest) {
       :reference(span) => {
         reference.read(region.sequence, span, edit given, handle)
         at += span.size()
@@ -168,6 +156,7 @@ pub fn Line.read<E>(
 pub fn Line.letters(self, edit reference: Genome, region: Region) -> List<u8> {
   proved require @has_region(reference, region)
   claim reference.is_unchanged_from(old reference)
+  claim if succeeds { result.size == region.span.size() }
   claim every source: Source {
     if (old reference).has(source) and source.name == region.sequence {
       whole = edited(source.letters, @overlays[source.name].edits)
@@ -181,44 +170,12 @@ pub fn Line.letters(self, edit reference: Genome, region: Region) -> List<u8> {
     if (old reference).has(source) and source.name == region.sequence { never fails Damaged }
   }
 
-  changes = @overlays[region.sequence]
-  var found = List<u8>()
-  prove every source: Source {
-    if reference.has(source) and source.name == region.sequence {
-      edited(source.letters, changes.edits).size == changes.size
-    }
-  } by {
-    overlay.size_is_exact(changes, source.letters)
-  }
+  var found = List<u8>(), given = genome.nothing_given()
+  @read(edit reference, region, edit given, piece => {
+    invariant found == given
 
-  while found.size < region.span.size() {
-    invariant reference.is_unchanged_from(old reference)
-    invariant found.size <= region.span.size()
-    invariant every source: Source {
-      if (old reference).has(source) and source.name == region.sequence {
-        found
-          == edited(source.letters, changes.edits)[
-            region.span.start..region.span.start + found.size
-          ]
-      }
-    }
-
-    rest = Span { start: region.span.start + found.size, end: region.span.end }
-    piece = match changes.first_piece(rest) {
-      :reference(span) => reference.letters(region.sequence, span)
-      :edited(letters) => copy letters
-    }
-
-    prove every source: Source {
-      if (old reference).has(source) and source.name == region.sequence {
-        piece == edited(source.letters, changes.edits)[rest.start..rest.start + piece.size]
-      }
-    } by {
-      overlay.pieces_are_exact(changes, source.letters, rest)
-    }
-
-    found.append(piece)
-  }
+    found.extend(piece)
+  })
 
   found
 }

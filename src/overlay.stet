@@ -101,6 +101,20 @@ pub fn Overlay.first_piece(self, span: Span) -> Piece {
     :edited(letters) => 0 < letters.size <= span.size()
   }
 
+  // A piece is exactly the next letters of the edited sequence.
+  claim every reference: List<u8> {
+    if reference.size == @reference_size {
+      whole = edited(reference, @edits)
+      whole.size == @size and match result {
+        :reference(source) =>
+          whole[span.start..span.start + source.size()] == reference[source.start..source.end]
+        :edited(letters) => whole[span.start..span.start + letters.size] == letters
+      }
+    }
+  } by {
+    layout(reference, @edits, @shifts, @count_before_in_line(span.start))
+  }
+
   i = @count_before_in_line(span.start)
   start = span.start - @shifts[i]
   next = @edits.get(i) else return :reference(Span { start, end: start + span.size() })
@@ -204,22 +218,6 @@ pub proof fn size_is_exact(overlay: Overlay, reference: [u8]) {
   claim edited(reference, overlay.edits).size == overlay.size
 
   layout(reference, overlay.edits, overlay.shifts, 0)
-}
-
-// A piece is exactly the next letters of the edited sequence, and there's at least one of them.
-pub proof fn pieces_are_exact(overlay: Overlay, reference: [u8], span: Span) {
-  require reference.size == overlay.reference_size, span.start < span.end <= overlay.size
-  claim edited(reference, overlay.edits).size == overlay.size
-  claim match overlay.first_piece(span) {
-    :reference(source) => source.end <= reference.size
-      and 0 < source.size() <= span.size()
-      and edited(reference, overlay.edits)[span.start..span.start + source.size()]
-        == reference[source.start..source.end]
-    :edited(letters) => 0 < letters.size <= span.size()
-      and edited(reference, overlay.edits)[span.start..span.start + letters.size] == letters
-  }
-
-  layout(reference, overlay.edits, overlay.shifts, overlay.count_before_in_line(span.start))
 }
 
 // A converted position holds the same letter, or the one that was substituted for it. This is true
