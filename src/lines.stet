@@ -8,7 +8,7 @@ import crc
 import ./edits { Edit }
 import ./failures { Damaged, Refused }
 import ./genome { Genome, Given, Source }
-import ./overlay { Overlay, edited }
+import ./overlay { Conflict, Overlay, are_apart, edited, fit_within, size_is_exact }
 import ./places { Region, Span }
 
 const magic = "CROPLIN1"
@@ -21,7 +21,7 @@ SavedLine is Bytes { is_saved = true }
 pub type Line { fingerprint: List<u8>, pub readonly overlays: Map<Text, Overlay> }
 
 pub spec fn Line.edits_of(self, name: Text) -> [Edit] {
-  if @overlays.get(name) is some(changes) { changes.edits } else { [] }
+  if @overlays.get(name) is some(overlay) { overlay.edits } else { [] }
 }
 
 // Whether the line has this reference's fingerprint, and an overlay for each of its sequences.
@@ -57,10 +57,10 @@ pub fn Line.overlay(self, name: Str) -> read Overlay {
 pub fn Line.find_region(self, text: Str) -> Region {
   claim never panics
   claim if succeeds {
-    @overlays.get(result.sequence) is some(changes)
-      and result.span.end <= changes.size
+    @overlays.get(result.sequence) is some(overlay)
+      and result.span.end <= overlay.size
       and if result.sequence == text {
-        result.span.size() == changes.size
+        result.span.size() == overlay.size
       } else {
         places.is_region(text, result)
       }
@@ -78,9 +78,9 @@ pub fn Line.find_region(self, text: Str) -> Region {
 // Whether the region is in this line, and its sequence's overlay is the right size for the
 // reference.
 pub fn Line.has_region(self, reference: Genome, region: Region) -> Bool {
-  @overlays.get(region.sequence) is some(changes)
-    and region.span.end <= changes.size
-    and reference.sequences.get(region.sequence)?.size == changes.reference_size
+  @overlays.get(region.sequence) is some(overlay)
+    and region.span.end <= overlay.size
+    and reference.sequences.get(region.sequence)?.size == overlay.reference_size
 }
 
 // Passes the letters of a region of this line to `handle`, in pieces.
@@ -116,14 +116,14 @@ pub fn Line.read<E>(
     if (old reference).has(source) and source.name == region.sequence { never fails Damaged }
   }
 
-  changes = @overlays[region.sequence]
+  overlay = @overlays[region.sequence]
   var at = region.span.start
   prove every source: Source {
     if reference.has(source) and source.name == region.sequence {
-      edited(source.letters, changes.edits).size == changes.size
+      edited(source.letters, overlay.edits).size == overlay.size
     }
   } by {
-    overlay.size_is_exact(changes, source.letters)
+    size_is_exact(overlay, source.letters)
   }
 
   while at < region.span.end {
@@ -132,12 +132,12 @@ pub fn Line.read<E>(
     invariant given.size == (old given).size + at - region.span.start
     invariant every source: Source {
       if (old reference).has(source) and source.name == region.sequence {
-        given == old given + edited(source.letters, changes.edits)[region.span.start..at]
+        given == old given + edited(source.letters, overlay.edits)[region.span.start..at]
       }
     }
 
     rest = Span { start: at, end: region.span.end }
-    match changes.first_piece(rest) {
+    match overlay.first_piece(rest) {
       :reference(span) => {
         reference.read(region.sequence, span, edit given, handle)
         at += span.size()
@@ -232,12 +232,12 @@ pub fn Line.with_edits(take self, take added: Map<Text, List<Edit>>) -> Line {
 
 spec fn Line.has_room(self, name: Text, added: [Edit]) -> Bool {
   @overlays.get(name) is some(before)
-    and overlay.fit_within(before.edits + added, before.reference_size)
-    and overlay.are_apart(before.edits + added)
+    and fit_within(before.edits + added, before.reference_size)
+    and are_apart(before.edits + added)
 }
 
 // Why a sequence can't take its new edits.
-pub data Clash { sequence: Text, conflict: overlay.Conflict }
+pub data Clash { sequence: Text, conflict: Conflict }
 
 pub fn Clash.reason(self) -> Text {
   match @conflict {
@@ -264,13 +264,13 @@ pub fn Line.encode(self) -> List<u8> {
   claim @is_saved_in(result)
 
   var saved = SavedLine { fingerprint: @fingerprint, edits: Map() }
-  for name, each in @overlays {
+  for name, overlay in @overlays {
     invariant saved.fingerprint == @fingerprint
     invariant every other: Text {
       (saved.edits.get(other) else []) == if _rest.has(other) { [] } else { @edits_of(other) }
     }
 
-    if not each.edits.is_empty() { saved.edits[name] = each.edits }
+    if not overlay.edits.is_empty() { saved.edits[name] = overlay.edits }
   }
 
   body = bytes.encode(saved)
