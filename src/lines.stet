@@ -177,6 +177,8 @@ pub fn Line.letters(self, edit reference: Genome, region: Region) -> List<u8> {
     found.extend(piece)
   })
 
+  // Without this step, the proof takes several times as long.
+  prove found == given
   found
 }
 
