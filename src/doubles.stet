@@ -3,8 +3,8 @@ import ./edits { Edit }
 import ./genome { Genome, Source }
 import ./lines { Line }
 import ./overlay { edited }
+import ./patterns { Pattern }
 import ./places { Span }
-import ./repeats { Pattern }
 
 // Whether both edits insert or delete, and each alone gives the same letters, ignoring case.
 pub spec fn are_same(letters: [u8], a: Edit, b: Edit) -> Bool {
@@ -109,7 +109,7 @@ fn find_in(name: Str, saved: [Edit], added: [Edit], edit reference: Genome) -> D
     alike = by_shape.get(shape(new)) else continue
     pattern = pattern_of(new, name, edit reference)
     if followed.get(pattern)?.contains(new.span) != true {
-      followed[pattern] = follow(pattern, new.span, name, edit reference)
+      followed[pattern] = follow_any_case(pattern, new.span, name, edit reference)
     }
 
     prove every source: Source {
@@ -139,7 +139,7 @@ fn shape(change: Edit) -> Shape {
   claim result.growth == change.growth() and result.inserted.size == change.letters.size
   claim every other: Pattern {
     if other.has_period(change.letters.size) {
-      inserts(change, other) == other.matches(result.inserted, 0, result.inserted.size)
+      inserts(change, other) == other.matches_exact_case(result.inserted, 0, result.inserted.size)
     }
   }
 
@@ -151,8 +151,8 @@ fn shape(change: Edit) -> Shape {
       inserts(change, other) == every at in 0..size { pattern.letter_at(at) == other.letter_at(at) }
     }
   } by {
-    repeats.one_period_decides(pattern, other, size, 0)
-    repeats.one_period_decides(pattern, other, size, change.span.start)
+    patterns.one_period_decides(pattern, other, size, 0)
+    patterns.one_period_decides(pattern, other, size, change.span.start)
   }
 
   Shape { growth: change.growth(), inserted: pattern.first_letters(change.letters.size) }
@@ -207,7 +207,7 @@ fn pattern_of(change: Edit, name: Str, edit reference: Genome) -> Pattern {
 }
 
 // Widens a span in both directions, for as long as the reference has the pattern in either case.
-fn follow(pattern: Pattern, span: Span, name: Str, edit reference: Genome) -> Span {
+fn follow_any_case(pattern: Pattern, span: Span, name: Str, edit reference: Genome) -> Span {
   proved require reference.has_span(name, span)
   claim reference.is_unchanged_from(old reference)
   claim if succeeds { result.contains(span) }
@@ -215,7 +215,7 @@ fn follow(pattern: Pattern, span: Span, name: Str, edit reference: Genome) -> Sp
     if succeeds
         and (old reference).has(source)
         and source.name == name
-        and has_pattern(source.letters, span.start, span.end, pattern) {
+        and pattern.matches_any_case(source.letters, span.start, span.end) {
       is_whole_repeat(source.letters, result, pattern)
     }
   }
@@ -226,7 +226,7 @@ fn follow(pattern: Pattern, span: Span, name: Str, edit reference: Genome) -> Sp
     invariant reference.is_unchanged_from(old reference)
     invariant every source: Source {
       if (old reference).has(source) and source.name == name {
-        has_pattern(source.letters, start, span.start, pattern)
+        pattern.matches_any_case(source.letters, start, span.start)
       }
     }
 
@@ -237,7 +237,7 @@ fn follow(pattern: Pattern, span: Span, name: Str, edit reference: Genome) -> Sp
     invariant reference.is_unchanged_from(old reference)
     invariant every source: Source {
       if (old reference).has(source) and source.name == name {
-        has_pattern(source.letters, span.end, end, pattern)
+        pattern.matches_any_case(source.letters, span.end, end)
       }
     }
 
@@ -259,16 +259,9 @@ fn first_within(changes: [Edit], span: Span) -> Edit? {
   if first.span.end <= span.end { first } else { none }
 }
 
-// Whether these letters have the pattern, in either case.
-spec fn has_pattern(letters: [u8], start: Int, end: Int, pattern: Pattern) -> Bool {
-  0 <= start
-    and end <= letters.size
-    and every at in start..end { letters[at].lower_ascii() == pattern.letter_at(at) }
-}
-
 spec fn is_whole_repeat(letters: [u8], span: Span, pattern: Pattern) -> Bool {
   Span { start, end } = span
-  has_pattern(letters, start, end, pattern)
+  pattern.matches_any_case(letters, start, end)
     and (start == 0 or letters[start - 1].lower_ascii() != pattern.letter_at(start - 1))
     and (end == letters.size or letters[end].lower_ascii() != pattern.letter_at(end))
 }
@@ -286,7 +279,7 @@ spec fn is_period_of(letters: [u8], change: Edit, pattern: Pattern) -> Bool {
   change.growth() != 0
     and pattern.has_period(change.growth().abs())
     and inserts(change, pattern)
-    and has_pattern(letters, change.span.start, change.span.end, pattern)
+    and pattern.matches_any_case(letters, change.span.start, change.span.end)
 }
 
 proof fn repeat_decides(letters: [u8], new: Edit, saved: [Edit], pattern: Pattern, repeat: Span) {
@@ -324,7 +317,7 @@ proof fn same_means_one_repeat(letters: [u8], a: Edit, b: Edit, pattern: Pattern
   claim are_same(letters, a, b)
     == (a.growth() == b.growth()
       and inserts(b, pattern)
-      and has_pattern(letters, start, end, pattern))
+      and pattern.matches_any_case(letters, start, end))
 
   if a.growth() == b.growth() {
     if a.growth() < 0 {
@@ -342,13 +335,13 @@ proof fn same_deletions(letters: [u8], a: Edit, b: Edit, pattern: Pattern) {
     b.span.end <= letters.size,
     a.growth() == b.growth() < 0
 
-  claim are_same(letters, a, b) == has_pattern(letters, start, end, pattern)
+  claim are_same(letters, a, b) == pattern.matches_any_case(letters, start, end)
 
   size = a.span.size()
   if are_same(letters, a, b) {
     // Between the two, one edit has shifted the letters by its size and the other hasn't.
-    prove recur(letters, start, end - size, size)
-    spreads(letters, start, end - size, pattern, a.span.start, size)
+    prove patterns.recur_in_any_case(letters, start, end - size, size)
+    patterns.one_period_spreads(letters, start, end - size, pattern, a.span.start, size)
   }
 }
 
@@ -360,29 +353,10 @@ proof fn same_insertions(letters: [u8], a: Edit, b: Edit, pattern: Pattern) {
     a.growth() == b.growth() > 0
 
   claim are_same(letters, a, b)
-    == (inserts(b, pattern) and has_pattern(letters, start, end, pattern))
+    == (inserts(b, pattern) and pattern.matches_any_case(letters, start, end))
 
   (size, longer) = (a.letters.size, edited(letters, [a]))
-  if are_same(letters, a, b) { spreads(longer, start, end, pattern, a.span.start, size) }
-}
-
-// Whether each of these letters is the same as the one that's `size` later, in either case.
-spec fn recur(letters: [u8], start: Int, end: Int, size: Int) -> Bool {
-  0 <= start and 0 < size and end + size <= letters.size and every at in start..end {
-    letters[at].lower_ascii() == letters[at + size].lower_ascii()
-  }
-}
-
-// Letters that recur have a pattern throughout, if they have it for one period.
-proof fn spreads(letters: [u8], start: Int, end: Int, pattern: Pattern, from: Int, size: Int) {
-  require recur(letters, start, end, size), start <= from <= end <= 1 << 56, size <= 1 << 56
-  require pattern.has_period(size), has_pattern(letters, from, from + size, pattern)
-  claim has_pattern(letters, start, end + size, pattern)
-  decreases end - start
-
-  if start < from {
-    spreads(letters, start + 1, end, pattern, from, size)
-  } else if from < end {
-    spreads(letters, start, end - 1, pattern, from, size)
+  if are_same(letters, a, b) {
+    patterns.one_period_spreads(longer, start, end, pattern, a.span.start, size)
   }
 }

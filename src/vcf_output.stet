@@ -5,8 +5,9 @@ import ./failures { Refused }
 import ./genome { Genome, Source }
 import ./lines { Line }
 import ./overlay { Overlay, Stretch, edited }
+import ./patterns { Pattern }
 import ./places { Region, Span }
-import ./repeats { Pattern, Repeat }
+import ./repeats { Repeat }
 import ./requests { Request }
 import ./vcf_input { fixed_columns }
 
@@ -251,7 +252,7 @@ fn Record.moved_left(take self, edit reference: Genome, name: Str, crossed: Repe
 
   unit = @unit() else return self
   pattern = Pattern { unit, start: @start + 1 }
-  first = pattern.find_start(edit reference, name, crossed)
+  first = repeats.find_start_exact_case(pattern, edit reference, name, crossed)
 
   // It begins with the letter before the repeat, or else with the repeat's own first letter.
   start = max(first - 1, crossed.span.start)
