@@ -5,6 +5,7 @@ import ./lines { Line }
 import ./overlay { edited }
 import ./patterns { Pattern }
 import ./places { Span }
+import ./repeats { Repeat }
 
 // Whether both edits insert or delete, and each alone gives the same letters, ignoring case.
 pub spec fn are_same(letters: [u8], a: Edit, b: Edit) -> Bool {
@@ -85,14 +86,15 @@ fn find_in(name: Str, saved: [Edit], added: [Edit], edit reference: Genome) -> D
   // Most saved edits can be ruled out by size, which is quicker than finding their shapes.
   by_shape = group_by_shape(saved, Set.of(indels.map(each => each.growth())))
 
-  // The latest repeat of each pattern. As the edits go by position, no repeat is followed twice.
+  // Where each pattern's latest repeat is. As the edits go by position, none is followed twice.
   var followed = Map<Pattern, Span>()
   for i, new in indels {
     invariant reference.is_unchanged_from(old reference)
     invariant every source: Source {
       if (old reference).has(source) and source.name == name {
-        are_all_new(source.letters, saved, indels[..i])
-          and every pattern, span in followed { is_whole_repeat(source.letters, span, pattern) }
+        are_all_new(source.letters, saved, indels[..i]) and every pattern, span in followed {
+          Repeat { pattern, span }.is_whole_any_case(source.letters)
+        }
       }
     }
 
@@ -107,23 +109,26 @@ fn find_in(name: Str, saved: [Edit], added: [Edit], edit reference: Genome) -> D
     }
 
     alike = by_shape.get(shape(new)) else continue
-    pattern = pattern_of(new, name, edit reference)
-    if followed.get(pattern)?.contains(new.span) != true {
-      followed[pattern] = follow_any_case(pattern, new.span, name, edit reference)
+    var repeat = own_repeat(new, name, edit reference)
+    if followed.get(repeat.pattern) is some(whole) and whole.contains(repeat.span) {
+      repeat.span = whole
+    } else {
+      repeat.widen_any_case(edit reference, name)
+      followed[repeat.pattern] = repeat.span
     }
 
     prove every source: Source {
       if (old reference).has(source) and source.name == name {
         every had in saved {
           are_same(source.letters, new, had)
-            == (shape(had) == shape(new) and followed[pattern].contains(had.span))
+            == (shape(had) == shape(new) and repeat.span.contains(had.span))
         }
       }
     } by {
-      repeat_decides(source.letters, new, saved, pattern, followed[pattern])
+      repeat_decides(source.letters, new, saved, repeat)
     }
 
-    if first_within(alike, followed[pattern]) is some(had) {
+    if first_within(alike, repeat.span) is some(had) {
       return Double { sequence: name, new, saved: had }
     }
   }
@@ -186,13 +191,14 @@ fn group_by_shape(changes: [Edit], growths: Set<Int>) -> Map<Shape, List<Edit>> 
   groups
 }
 
-// Returns the simplest pattern of the letters that an edit inserts or deletes, in lowercase.
-fn pattern_of(change: Edit, name: Str, edit reference: Genome) -> Pattern {
+// Returns an edit's own span, with the simplest pattern of the letters that it inserts or deletes.
+fn own_repeat(change: Edit, name: Str, edit reference: Genome) -> Repeat {
   proved require change.growth() != 0, reference.has_span(name, change.span)
   claim reference.is_unchanged_from(old reference)
+  claim if succeeds { result.span == change.span }
   claim every source: Source {
     if succeeds and (old reference).has(source) and source.name == name {
-      is_period_of(source.letters, change, result)
+      is_period_of(source.letters, change, result.pattern)
     }
   }
 
@@ -203,48 +209,7 @@ fn pattern_of(change: Edit, name: Str, edit reference: Genome) -> Pattern {
   }
 
   pattern = Pattern { unit: unit.lower_ascii(), start: change.span.start }
-  pattern.simplest()
-}
-
-// Widens a span in both directions, for as long as the reference has the pattern in either case.
-fn follow_any_case(pattern: Pattern, span: Span, name: Str, edit reference: Genome) -> Span {
-  proved require reference.has_span(name, span)
-  claim reference.is_unchanged_from(old reference)
-  claim if succeeds { result.contains(span) }
-  claim every source: Source {
-    if succeeds
-        and (old reference).has(source)
-        and source.name == name
-        and pattern.matches_any_case(source.letters, span.start, span.end) {
-      is_whole_repeat(source.letters, result, pattern)
-    }
-  }
-
-  size = reference.sequences[name].size
-  var start = span.start, end = span.end
-  while start > 0 and reference.letter(name, start - 1).lower_ascii() == pattern.letter(start - 1) {
-    invariant reference.is_unchanged_from(old reference)
-    invariant every source: Source {
-      if (old reference).has(source) and source.name == name {
-        pattern.matches_any_case(source.letters, start, span.start)
-      }
-    }
-
-    start -= 1
-  }
-
-  while end < size and reference.letter(name, end).lower_ascii() == pattern.letter(end) {
-    invariant reference.is_unchanged_from(old reference)
-    invariant every source: Source {
-      if (old reference).has(source) and source.name == name {
-        pattern.matches_any_case(source.letters, span.end, end)
-      }
-    }
-
-    end += 1
-  }
-
-  Span { start, end }
+  Repeat { pattern: pattern.simplest(), span: change.span }
 }
 
 fn first_within(changes: [Edit], span: Span) -> Edit? {
@@ -257,13 +222,6 @@ fn first_within(changes: [Edit], span: Span) -> Edit? {
 
   first = try changes.get(changes.partition_point(each => each.span.start < span.start))
   if first.span.end <= span.end { first } else { none }
-}
-
-spec fn is_whole_repeat(letters: [u8], span: Span, pattern: Pattern) -> Bool {
-  Span { start, end } = span
-  pattern.matches_any_case(letters, start, end)
-    and (start == 0 or letters[start - 1].lower_ascii() != pattern.letter_at(start - 1))
-    and (end == letters.size or letters[end].lower_ascii() != pattern.letter_at(end))
 }
 
 // Whether any letters that the edit inserts are those that the pattern has there.
@@ -282,13 +240,13 @@ spec fn is_period_of(letters: [u8], change: Edit, pattern: Pattern) -> Bool {
     and pattern.matches_any_case(letters, change.span.start, change.span.end)
 }
 
-proof fn repeat_decides(letters: [u8], new: Edit, saved: [Edit], pattern: Pattern, repeat: Span) {
-  require is_period_of(letters, new, pattern), overlay.fit_within(saved, letters.size)
-  require is_whole_repeat(letters, repeat, pattern), repeat.contains(new.span)
+proof fn repeat_decides(letters: [u8], new: Edit, saved: [Edit], repeat: Repeat) {
+  require is_period_of(letters, new, repeat.pattern), overlay.fit_within(saved, letters.size)
+  require repeat.is_whole_any_case(letters), repeat.span.contains(new.span)
   claim every had in saved {
-    are_same(letters, new, had) == (shape(had) == shape(new) and repeat.contains(had.span))
+    are_same(letters, new, had) == (shape(had) == shape(new) and repeat.span.contains(had.span))
   } by {
-    same_means_one_repeat(letters, new, had, pattern)
+    same_means_one_repeat(letters, new, had, repeat.pattern)
   }
 }
 

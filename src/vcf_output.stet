@@ -140,9 +140,7 @@ fn records(line: Line, edit reference: Genome, name: Str) -> List<Record> {
     fail Refused { reason: "{name} has no letters left, which VCF can't express" }
   }
 
-  // What the last record moved across. It starts where that record ends, so the next stops there.
-  var crossed = Repeat { span: Span { start: 0, end: 0 }, unit_size: 1 }
-  var found = List<Record>()
+  var found = List<Record>(), crossed = Repeat.empty()
   stretches = changes.stretches()
   for i, stretch in stretches {
     invariant reference.is_unchanged_from(old reference)
@@ -154,7 +152,7 @@ fn records(line: Line, edit reference: Genome, name: Str) -> List<Record> {
       if (old reference).has(source) and source.name == name {
         are_right_until(found, source.letters, changes, overlay.ends(stretches[..i].last()))
           and are_leftmost(found)
-          and crossed.is_in(source.letters)
+          and crossed.matches_exact_case(source.letters)
           and (i == 0
             or not changes.is_one_indel()
             or (found is [record] and record.is_at_left_end()))
@@ -175,18 +173,13 @@ fn records(line: Line, edit reference: Genome, name: Str) -> List<Record> {
 
     if record.alternative != record.original {
       spec typed = record
-      moved = record.moved_left(edit reference, name, crossed)
+      moved = record.moved_left(edit reference, name, edit crossed)
       prove every source: Source {
         if (old reference).has(source) and source.name == name {
           are_right_until(found + [moved], source.letters, changes, overlay.ends(stretch))
         }
       } by {
         move_last(found, typed, moved, source.letters, changes, overlay.ends(stretch))
-      }
-
-      crossed = Repeat {
-        span: Span { start: moved.start + moved.original.size, end: stretch.in_reference.end },
-        unit_size: moved.unit()?.size else 1,
       }
 
       found.push(moved)
@@ -219,8 +212,9 @@ fn Record.unit(self) -> [u8]? {
   none
 }
 
-// Moves an insertion or a deletion to the left end of its repeat, but not to before `crossed`.
-fn Record.moved_left(take self, edit reference: Genome, name: Str, crossed: Repeat) -> Record {
+// Moves an insertion or a deletion to the left end of its repeat. `crossed` is what the last record
+// moved across. It starts where that record ends, so this one stops there, and then replaces it.
+fn Record.moved_left(take self, edit reference: Genome, name: Str, edit crossed: Repeat) -> Record {
   proved require @original.size > 0, @alternative.size > 0, @original != @alternative
   proved require crossed.span.end <= @start
   proved require reference.sequences.get(name) is some(sequence) and @end() <= sequence.size
@@ -230,43 +224,54 @@ fn Record.moved_left(take self, edit reference: Genome, name: Str, crossed: Repe
   }
 
   claim if succeeds {
-    crossed.span.start <= result.start <= @start
+    (old crossed).span.start <= result.start <= @start
       and result.original.size == @original.size
       and result.alternative.size == @alternative.size
       and (@is_indel() or result == self)
+  }
+
+  claim if succeeds {
+    crossed.span.start == result.end() and crossed.span.end == @end()
   }
 
   claim every source: Source {
     if succeeds
         and (old reference).has(source)
         and source.name == name
-        and crossed.is_in(source.letters)
+        and (old crossed).matches_exact_case(source.letters)
         and @is_change_to(source.letters) {
       result.is_moved_from(self, source.letters)
-        and not result.can_move(crossed.span.start)
-        and every at in result.end()..@end() - @unit_size() {
-          source.letters[at] == source.letters[at + @unit_size()]
-        }
+        and not result.can_move((old crossed).span.start)
+        and crossed.matches_exact_case(source.letters)
     }
   }
 
-  unit = @unit() else return self
-  pattern = Pattern { unit, start: @start + 1 }
-  first = repeats.find_start_exact_case(pattern, edit reference, name, crossed)
+  end = @start + @original.size
+  unit = @unit() else {
+    crossed.span = Span { start: end, end }
+    return self
+  }
+
+  repeat = Repeat {
+    pattern: Pattern { unit, start: @start + 1 },
+    span: Span { start: @start + 1, end },
+  }
+
+  first = repeat.find_start_exact_case(edit reference, name, crossed)
 
   // It begins with the letter before the repeat, or else with the repeat's own first letter.
   start = max(first - 1, crossed.span.start)
+  pattern = take repeat.pattern
   anchor = if start < first { reference.letter(name, start) } else { pattern.letter(start) }
   longer =
     List.filled_by(unit.size + 1, i => if i == 0 { anchor } else { pattern.letter(start + i) })
+  crossed = Repeat { pattern, span: Span { start: start + @original.size, end } }
   if @original.size == 1 {
     Record { start, original: [anchor], alternative: longer }
   } else {
     Record { start, original: longer, alternative: [anchor] }
   }
 }
-
-spec fn Record.unit_size(self) -> Int { max(@original.size, @alternative.size) - 1 }
 
 // Whether the record makes the same change as one that's no further left.
 spec fn Record.is_moved_from(self, other: Record, letters: [u8]) -> Bool {
