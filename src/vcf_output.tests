@@ -1,5 +1,7 @@
 import system { FakeDisk, FakeStdin }
+import ./edits { Edit }
 import ./model { Run }
+import ./requests
 
 with Fs, Disk, FileInfo, FileControl = FakeDisk.new(), Stdin = FakeStdin.new([])
 
