@@ -75,12 +75,14 @@ pub fn Line.find_region(self, text: Str) -> Region {
   region
 }
 
-// Whether the region is in this line, and its sequence's overlay is the right size for the
-// reference.
+// Whether this line has an overlay for the sequence, of the right size for the reference.
+pub fn Line.has_sequence(self, reference: Genome, name: Str) -> Bool {
+  @overlays.get(name) is some(overlay)
+    and reference.sequences.get(name)?.size == overlay.reference_size
+}
+
 pub fn Line.has_region(self, reference: Genome, region: Region) -> Bool {
-  @overlays.get(region.sequence) is some(overlay)
-    and region.span.end <= overlay.size
-    and reference.sequences.get(region.sequence)?.size == overlay.reference_size
+  @has_sequence(reference, region.sequence) and region.span.end <= @overlays[region.sequence].size
 }
 
 // Passes the letters of a region of this line to `handle`, in pieces.

@@ -6,7 +6,9 @@ import ./edits { Edit }
 import ./failures { Refused }
 import ./genome { Genome, Source }
 import ./lines { Line }
-import ./overlay { Overlay, Stretch, edited }
+import ./overlay {
+  Overlay, Stretch, edited, ends, fit_within, is_ordered, size_is_exact, starts, unedited_is_same,
+}
 import ./patterns { Pattern }
 import ./places { Region, Span }
 import ./repeats { Repeat }
@@ -16,15 +18,18 @@ import ./requests { Request }
 pub data Record { start: Size, original: List<u8>, alternative: List<u8> }
 
 pub fn records(line: Line, edit reference: Genome, name: Str) -> List<Record> {
-  proved require line.has_region(reference, Region {
-    sequence: name,
-    span: Span { start: 0, end: 0 },
-  })
-
+  proved require line.has_sequence(reference, name)
   claim reference.is_unchanged_from(old reference)
-  claim if succeeds { are_in_order(result) }
+  claim if succeeds {
+    are_in_order(result) and result.size <= line.overlays[name].edits.size
+  }
+
   claim every source: Source {
-    if succeeds and (old reference).has(source) and source.name == name { are_leftmost(result) }
+    if succeeds and (old reference).has(source) and source.name == name {
+      give_line(result, source.letters, line.overlays[name])
+        and are_leftmost(result)
+        and is_lone_indel_at_left_end(result, line.overlays[name])
+    }
   }
 
   // Unless the disk fails, it's refused exactly when the sequence has no letters.
@@ -35,92 +40,42 @@ pub fn records(line: Line, edit reference: Genome, name: Str) -> List<Record> {
     }
   }
 
-  // The records turn the reference's letters into exactly the line's.
-  claim every source: Source {
-    if succeeds and (old reference).has(source) and source.name == name {
-      applied(source.letters, result) == edited(source.letters, line.overlays[name].edits)
-        and are_anchored(result)
-        and every record in result { record.is_change_to(source.letters) }
-    }
-  }
-
-  // A sequence with no edits has no record, and one insertion or deletion goes all the way left.
-  claim if succeeds { result.size <= line.overlays[name].edits.size }
-  claim every source: Source {
-    if succeeds
-        and (old reference).has(source)
-        and source.name == name
-        and line.overlays[name].is_one_indel() {
-      result is [record] and record.is_at_left_end()
-    }
-  }
-
-  changes = line.overlays[name]
-  if changes.size == 0 or changes.reference_size == 0 {
+  overlay = line.overlays[name]
+  if overlay.size == 0 or overlay.reference_size == 0 {
     fail Refused { reason: "{name} has no letters left, which VCF can't express" }
   }
 
   var found = List<Record>(), crossed = Repeat.empty()
-  stretches = changes.stretches()
+  stretches = overlay.stretches()
   for i, stretch in stretches {
+    spec previous = stretches[..i].last()
+
     invariant reference.is_unchanged_from(old reference)
     invariant are_in_order(found) and found.size <= i
-    invariant crossed.span.start == end_of(found)
-    invariant crossed.span.end <= overlay.ends(stretches[..i].last()).0
+    invariant crossed.span.start == end_of(found) and crossed.span.end <= ends(previous).0
     invariant every record in found { i > 0 and record.end() <= stretches[i - 1].in_reference.end }
     invariant every source: Source {
       if (old reference).has(source) and source.name == name {
-        are_right_until(found, source.letters, changes, overlay.ends(stretches[..i].last()))
+        give_line_until(found, source.letters, overlay, ends(previous))
           and are_leftmost(found)
           and crossed.matches_exact_case(source.letters)
-          and (i == 0
-            or not changes.is_one_indel()
-            or (found is [record] and record.is_at_left_end()))
+          and (i == 0 or is_lone_indel_at_left_end(found, overlay))
       }
     }
 
     original = reference.letters(name, stretch.in_reference)
     alternative = line.letters(edit reference, Region { sequence: name, span: stretch.in_line })
     record = Record { start: stretch.in_reference.start, original, alternative }
-    prove every source: Source {
-      if (old reference).has(source) and source.name == name {
-        are_right_until(with_record(found, record), source.letters, changes, overlay.ends(stretch))
-          and (not changes.is_one_indel() or record.start == 0 or record.is_indel())
-      }
-    } by {
-      one_more(found, record, source.letters, changes, stretches[..i].last(), stretch)
-    }
+    proof record_gives_its_stretch(found, record, overlay, previous, stretch)
+    if record.alternative == record.original { continue }
 
-    if record.alternative != record.original {
-      spec typed = record
-      moved = record.moved_left(edit reference, name, edit crossed)
-      prove every source: Source {
-        if (old reference).has(source) and source.name == name {
-          are_right_until(found + [moved], source.letters, changes, overlay.ends(stretch))
-        }
-      } by {
-        move_last(found, typed, moved, source.letters, changes, overlay.ends(stretch))
-      }
-
-      found.push(moved)
-    }
+    spec unmoved = record
+    moved = record.moved_left(edit reference, name, edit crossed)
+    proof moving_keeps_the_letters(found, unmoved, moved, overlay, ends(stretch))
+    found.push(moved)
   }
 
-  prove every source: Source {
-    if (old reference).has(source) and source.name == name {
-      applied(source.letters, found) == edited(source.letters, changes.edits)
-    }
-  } by {
-    overlay.size_is_exact(changes, source.letters)
-    skip_unedited(
-      found,
-      source.letters,
-      changes,
-      overlay.ends(stretches.last()),
-      (changes.reference_size, changes.size),
-    )
-  }
-
+  proof unedited_end_needs_no_record(found, overlay, ends(stretches.last()))
   found
 }
 
@@ -140,6 +95,13 @@ spec fn applied(letters: [u8], found: [Record]) -> [u8] {
   last = found.last() else return letters
   if last.end() > letters.size { return letters }
   applied(letters[..last.start], found[..found.size - 1]) + last.alternative + letters[last.end()..]
+}
+
+// Whether the records turn the reference's letters into exactly the line's.
+spec fn give_line(found: [Record], letters: [u8], overlay: Overlay) -> Bool {
+  applied(letters, found) == edited(letters, overlay.edits)
+    and are_anchored(found)
+    and every record in found { record.is_change_to(letters) }
 }
 
 // Whether REF is exactly what the sequence has there, ALT differs from it, and neither is empty.
@@ -180,4 +142,9 @@ spec fn are_leftmost(found: [Record]) -> Bool {
 spec fn Record.is_at_left_end(self) -> Bool {
   min(@original.size, @alternative.size) == 1
     and (@start == 0 or @original.last() != @alternative.last())
+}
+
+// Whether an insertion or a deletion goes all the way left, if it's the sequence's only edit.
+spec fn is_lone_indel_at_left_end(found: [Record], overlay: Overlay) -> Bool {
+  not overlay.is_one_indel() or (found is [record] and record.is_at_left_end())
 }

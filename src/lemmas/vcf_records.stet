@@ -2,78 +2,103 @@
 part of vcf_records
 
 // Whether the records give the line's letters as far as a place.
-spec fn are_right_until(
+spec fn give_line_until(
   found: [Record],
   letters: [u8],
-  changes: Overlay,
+  overlay: Overlay,
   place: (Int, Int),
 ) -> Bool {
-  whole = edited(letters, changes.edits)
-  0 <= place.0 <= letters.size
+  whole = edited(letters, overlay.edits)
+  letters.size == overlay.reference_size
+    and 0 <= place.0 <= letters.size
     and 0 <= place.1 <= whole.size
     and applied(letters[..place.0], found) == whole[..place.1]
     and are_anchored(found)
     and every record in found { record.is_change_to(letters) and record.end() <= place.0 }
 }
 
+// Whether the record has the stretch's letters in the reference as REF, and in the line as ALT.
+spec fn Record.is_read_from(self, stretch: Stretch, letters: [u8], overlay: Overlay) -> Bool {
+  Stretch { in_reference, in_line } = stretch
+  whole = edited(letters, overlay.edits)
+  in_reference.end <= letters.size
+    and in_line.end <= whole.size
+    and @start == in_reference.start
+    and @original == letters[in_reference.start..in_reference.end]
+    and @alternative == whole[in_line.start..in_line.end]
+}
+
 spec fn with_record(found: [Record], record: Record) -> [Record] {
   if record.alternative == record.original { found } else { found + [record] }
 }
 
-proof fn skip_unedited(
-  found: [Record],
-  letters: [u8],
-  changes: Overlay,
-  start: (Int, Int),
-  end: (Int, Int),
-) {
-  require letters.size == changes.reference_size
-  require are_right_until(found, letters, changes, start), changes.is_unedited(start, end)
-  claim are_right_until(found, letters, changes, end)
-
-  overlay.unedited_is_same(changes, letters, start, end)
-}
-
-proof fn one_more(
+// Records that give the line as far as one stretch give it as far as the next, with its record.
+proof fn record_gives_its_stretch(
   found: [Record],
   record: Record,
-  letters: [u8],
-  changes: Overlay,
+  overlay: Overlay,
   previous: Stretch?,
   stretch: Stretch,
 ) {
-  require letters.size == changes.reference_size, changes.is_filled(stretch)
-  require are_right_until(found, letters, changes, overlay.ends(previous)),
-    changes.follows(stretch, previous)
-  require record.start == stretch.in_reference.start
-  require record.original == letters[stretch.in_reference.start..stretch.in_reference.end]
-  require stretch.in_line.end <= edited(letters, changes.edits).size
-  require record.alternative
-    == edited(letters, changes.edits)[stretch.in_line.start..stretch.in_line.end]
-  claim are_right_until(with_record(found, record), letters, changes, overlay.ends(stretch))
-  claim if changes.is_indel_stretch(stretch) { record.start == 0 or record.is_indel() }
-
-  skip_unedited(found, letters, changes, overlay.ends(previous), overlay.starts(stretch, 0))
-  overlay.unedited_is_same(changes, letters, overlay.starts(stretch, 0), overlay.starts(stretch, 1))
-  applied_to_more(letters, found, record.start, record.end())
+  require overlay.is_filled(stretch), overlay.follows(stretch, previous)
+  claim every letters: List<u8> {
+    if give_line_until(found, letters, overlay, ends(previous))
+        and record.is_read_from(stretch, letters, overlay) {
+      give_line_until(with_record(found, record), letters, overlay, ends(stretch))
+        and (not overlay.is_indel_stretch(stretch) or record.start == 0 or record.is_indel())
+    }
+  } by {
+    unedited_needs_no_record(found, letters, overlay, ends(previous), starts(stretch, 0))
+    unedited_is_same(overlay, letters, starts(stretch, 0), starts(stretch, 1))
+    later_letters_are_kept(letters, found, record.start, record.end())
+  }
 }
 
-proof fn move_last(
+proof fn moving_keeps_the_letters(
   found: [Record],
   record: Record,
   moved: Record,
-  letters: [u8],
-  changes: Overlay,
+  overlay: Overlay,
   place: (Int, Int),
 ) {
-  require are_right_until(found + [record], letters, changes, place)
-  require moved.is_moved_from(record, letters), every each in found { each.end() <= moved.start }
-  claim are_right_until(found + [moved], letters, changes, place)
-
-  applied_to_more(letters, found, moved.start, record.start)
+  require every each in found { each.end() <= moved.start }
+  claim every letters: List<u8> {
+    if give_line_until(found + [record], letters, overlay, place)
+        and moved.is_moved_from(record, letters) {
+      give_line_until(found + [moved], letters, overlay, place)
+    }
+  } by {
+    later_letters_are_kept(letters, found, moved.start, record.start)
+  }
 }
 
-proof fn applied_to_more(letters: [u8], found: [Record], size: Int, more: Int) {
+proof fn unedited_end_needs_no_record(found: [Record], overlay: Overlay, place: (Int, Int)) {
+  spec end = (overlay.reference_size, overlay.size)
+
+  require overlay.is_unedited(place, end)
+
+  claim every letters: List<u8> {
+    if give_line_until(found, letters, overlay, place) { give_line(found, letters, overlay) }
+  } by {
+    size_is_exact(overlay, letters)
+    unedited_needs_no_record(found, letters, overlay, place, end)
+  }
+}
+
+proof fn unedited_needs_no_record(
+  found: [Record],
+  letters: [u8],
+  overlay: Overlay,
+  start: (Int, Int),
+  end: (Int, Int),
+) {
+  require give_line_until(found, letters, overlay, start), overlay.is_unedited(start, end)
+  claim give_line_until(found, letters, overlay, end)
+
+  unedited_is_same(overlay, letters, start, end)
+}
+
+proof fn later_letters_are_kept(letters: [u8], found: [Record], size: Int, more: Int) {
   require 0 <= size <= more <= letters.size, every record in found { record.end() <= size }
   claim applied(letters[..more], found) == applied(letters[..size], found) + letters[size..more]
 }
@@ -93,8 +118,8 @@ pub proof fn records_read_back(letters: [u8], found: [Record], asked: [Request])
     request.matches(letters) and not request.changes_nothing(letters)
   }
 
-  claim overlay.fit_within(all_edits(asked), found.last()?.end() else 0)
-  claim overlay.is_ordered(all_edits(asked))
+  claim fit_within(all_edits(asked), found.last()?.end() else 0)
+  claim is_ordered(all_edits(asked))
   claim edited(letters, all_edits(asked)) == applied(letters, found)
   decreases found.size
 
