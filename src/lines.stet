@@ -76,13 +76,16 @@ pub fn Line.find_region(self, text: Str) -> Region {
 }
 
 // Whether this line has an overlay for the sequence, of the right size for the reference.
-pub fn Line.has_sequence(self, reference: Genome, name: Str) -> Bool {
+pub spec fn Line.has_sequence(self, reference: Genome, name: Str) -> Bool {
   @overlays.get(name) is some(overlay)
     and reference.sequences.get(name)?.size == overlay.reference_size
 }
 
+// Whether the region is in such a sequence. As each read runs this, it finds the overlay just once.
 pub fn Line.has_region(self, reference: Genome, region: Region) -> Bool {
-  @has_sequence(reference, region.sequence) and region.span.end <= @overlays[region.sequence].size
+  @overlays.get(region.sequence) is some(overlay)
+    and region.span.end <= overlay.size
+    and reference.sequences.get(region.sequence)?.size == overlay.reference_size
 }
 
 // Passes the letters of a region of this line to `handle`, in pieces.

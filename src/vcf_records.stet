@@ -45,6 +45,8 @@ pub fn records(line: Line, edit reference: Genome, name: Str) -> List<Record> {
     fail Refused { reason: "{name} has no letters left, which VCF can't express" }
   }
 
+  if overlay.edits.is_empty() { return [] }
+
   var found = List<Record>(), crossed = Repeat.empty()
   stretches = overlay.stretches()
   for i, stretch in stretches {
