@@ -141,13 +141,12 @@ proof fn match_covers_known(pattern: Pattern, letters: [u8], known: Repeat, firs
   decreases first
 
   if first > known.span.start {
-    // The letter is the same as the one that's `b` later, which is known to match. The repeat shows
-    // that by steps of `a`, and the pattern by a step of `b` between them.
+    // The letter is the same as the one that's `b` later, which is known to match.
     at = first - 1
-    prove letters[at] == letters[at + a]
-    prove letters[at + a] == letters[at + a + b]
-    prove letters[at + a + b] == letters[at + b]
-    prove letters[at + b] == pattern.letter_at(at)
+    prove letters[at] == letters[at + a]            // The known repeat allows a step of `a`.
+    prove letters[at + a] == letters[at + a + b]    // The pattern allows a step of `b`.
+    prove letters[at + a + b] == letters[at + b]    // The known repeat allows the step back.
+    prove letters[at + b] == pattern.letter_at(at)  // The pattern has the same letter at both.
     match_covers_known(pattern, letters, known, at, end)
   }
 }

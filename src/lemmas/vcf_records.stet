@@ -50,7 +50,6 @@ proof fn record_gives_its_stretch(
   } by {
     unedited_needs_no_record(found, letters, overlay, ends(previous), starts(stretch, 0))
     unedited_is_same(overlay, letters, starts(stretch, 0), starts(stretch, 1))
-    later_letters_are_kept(letters, found, record.start, record.end())
   }
 }
 
@@ -81,7 +80,6 @@ proof fn unedited_end_needs_no_record(found: [Record], overlay: Overlay, place: 
     if give_line_until(found, letters, overlay, place) { give_line(found, letters, overlay) }
   } by {
     size_is_exact(overlay, letters)
-    unedited_needs_no_record(found, letters, overlay, place, end)
   }
 }
 
