@@ -67,7 +67,7 @@ command line, even with the same value, so a command takes one `--line` at a tim
   it's tab-separated, a region's name may have spaces.
 - An insertion just before a region's first letter or after its last doesn't touch it.
 - **BED's exon columns are ignored,** so an edit in an intron touches its transcript.
-- A sequence or a region whose name has a control character is refused, even if it isn't touched.
+- A name with a control character is refused, whether it's a sequence's or any region's.
 
 ### Edits
 
@@ -164,8 +164,6 @@ Only the VCF moves it, so short.line still deletes the last A of `GCAAAAT`.
 
     $ cropgen edits repeat.ref --vcf --line short.line | tail -n 1
     chr1	2	.	CA	C	.	PASS	.
-    $ cropgen edits repeat.ref --line short.line
-    deletion of chr1:6
 
 - A record can move if one of REF and ALT is a single letter, and the other begins with it. A
   repeat's unit may have any size, so inserted letters may come out rotated.
@@ -205,17 +203,11 @@ unknown letters, a run table of lowercase regions, and a checksum in the file's 
 file has only its edits, a checksum and its reference's fingerprint. The layouts are at the top of
 src/genome.stet and src/lines.stet.
 
-These times were measured on one machine.
-
-| Job | About how much it took |
-|-|-|
-| Packing a billion letters | 3 seconds |
-| Extracting a short stretch of a line of 17.6 billion letters | 10 ms and 13 MB |
-| Reading a million VCF records, on a billion letters | 2 seconds and 500 MB |
-| Printing those records | 1 second and 200 MB |
-| Printing a million records in repeats of 60 million letters | 2 seconds |
-| Moving one record across a billion letters | 6 seconds |
-| Adding a million edits to a line with a million | 2 seconds and 550 MB |
+On one machine, packing took about 3 seconds for each billion letters, and a short stretch of a line
+of 17.6 billion letters took 10 ms and 13 MB of memory. Reading a million VCF records, or adding a
+million edits to a line with a million, took about 2 seconds and up to 550 MB. Printing a million
+records took 1 second and 200 MB, or 2 seconds in repeats of 60 million letters. Moving one record
+across a billion letters took 6 seconds.
 
 ## What's proved
 
@@ -286,7 +278,7 @@ change while it's read. They cover parts of each command, and the next section l
 to the proved code, and printing the answers as they are. The commands are compared with an
 independent model on generated edits, and with a Python script on 30 million letters.
 
-**Reading text** is only tested, beyond the rules above. The tests cover:
+For **reading text,** the tests cover:
 - all of FASTA, which is compared with a model, and the rest of BED;
 - a VCF's header and columns, the choice of sample and ALT, and which shared letters are dropped;
 - that a well-formed region, position, edit or record is accepted;
@@ -298,7 +290,7 @@ independent model on generated edits, and with a Python script on 30 million let
 that `edit` starts from the line's existing file, and that the new one is saved and loads. They also
 show that a refusal for an overlap saves nothing, and that two `edit` commands at once lose nothing.
 
-**The safety of saved files** is only tested. The tests show that:
+For **the safety of saved files,** the tests show that:
 - a crash or a failing disk leaves the old file or the new one;
 - `pack` keeps a file that appears at its output, and only one of two runs to one name succeeds;
 - packing and opening succeed, and files from the first version still read the same;
@@ -314,7 +306,7 @@ reference and don't overlap. It would panic if a sequence or a file grew past 2^
 accepts the text. It's compared with the model, and thousands of ways to edit four letters are read
 back.
 
-**The details of answers and errors** are only tested. The tests cover:
+For **the details of answers and errors,** the tests cover:
 - that each command converts in the right direction, and the words of a row from `touched`;
 - a refusal's words, position, letters and line number, and that an overlap is reported first;
 - that every command reaches a sequence with an odd name, reports output that it can't write, and
