@@ -17,6 +17,7 @@ import ./requests { Request }
 // The reference has `original` at `start`, where the line has `alternative`. They're REF and ALT.
 pub data Record { start: Size, original: List<u8>, alternative: List<u8> }
 
+// Returns a record for each stretch of the sequence that the line changes, as far left as it goes.
 pub fn records(line: Line, edit reference: Genome, name: Str) -> List<Record> {
   proved require line.has_sequence(reference, name)
   claim reference.is_unchanged_from(old reference)
